@@ -1,0 +1,76 @@
+// These tests run the real main on a simulated network, disk and clock.
+import server/scenarios { checkpoint, send_sigterm, wait, write_bytes }
+import ./replies
+
+with scenarios
+
+fn with_server(scenario: fn()) {
+  scenarios.run(main, settings: ["--listen", "127.0.0.1:8090"], scenario)
+}
+
+// Returns what arrives on the named connection within a second, without the last line ending.
+fn receive(connection: Str) -> Text {
+  write_bytes(connection, "", 1s).bytes().utf8_lossy().trim_end()
+}
+
+fn connect(connection: Str) { expect receive(connection) == replies.welcome }
+
+// Sends a line, and returns the reply, which is empty if there wasn't one.
+fn send(connection: Str, line: Str) -> Text {
+  write_bytes(connection, "{line}\r\n", 10s).bytes().utf8_lossy().trim_end()
+}
+
+test "a visitor can ask for help, look up a player and leave" {
+  with_server(() => {
+    connect("ann")
+    expect send("ann", "help").contains("best")
+    expect send("ann", "  BEST  Bo ") == "bo has no rounds yet."
+    expect send("ann", "best b\u{1b}[2J").starts_with("A name is one word")
+
+    reply = write_bytes("ann", "quit\n", 1s)
+    expect reply.bytes() == "Clear skies!\n" and reply.is_closed()
+  })
+}
+
+test "a client that doesn't open with a command is dropped, but a later typo is forgiven" {
+  with_server(() => {
+    connect("stranger")
+    reply = write_bytes("stranger", "\nEHLO there\nhelp\n", 1s)
+    expect reply.bytes() == "{replies.stranger}\n" and reply.is_closed()
+
+    connect("ann")
+    _ = send("ann", "help")
+    expect send("ann", "hlep") == "That isn't a command. Type 'help' for the list."
+    expect send("ann", "best bo") == "bo has no rounds yet."
+  })
+}
+
+test "a line of 1,024 bytes is read, and a longer one ends the connection" {
+  with_server(() => {
+    connect("ann")
+    expect send("ann", "best bo".pad_end(1_024)) == "bo has no rounds yet."
+    expect send("ann", "best bo".pad_end(1_025)) == "That line is too long. Goodbye."
+  })
+}
+
+test "a player may think for half an hour" {
+  with_server(() => {
+    connect("ann")
+    _ = send("ann", "help")
+    wait(29m)
+    expect send("ann", "best bo") == "bo has no rounds yet."
+    wait(31m)
+    expect receive("ann") == "You've been quiet for too long. Goodbye."
+  })
+}
+
+test "a shutdown doesn't wait for an idle player" {
+  with_server(() => {
+    connect("ann")
+    since = checkpoint()
+    send_sigterm()
+    expect since.exit_codes() == [0]
+    expect checkpoint().at - since.at < 1_000
+    expect receive("ann") == "The server is shutting down. Goodbye."
+  })
+}

@@ -1,0 +1,56 @@
+// Handles one connection: it reads each line, runs it, and sends the reply.
+import net
+import server/listener
+import ./protocol
+import ./replies
+import ./state { database }
+
+const max_line_size = 1_024
+
+pub const options: listener.Options = listener.Options {
+  idle_timeout: 30m,  // A player may take a while to study the sightings.
+  shutdown_timeout: 4s,
+  files_per_connection: 0,
+}
+
+pub fn handle_connection(edit connection: listener.Connection) {
+  connection.send("{replies.welcome}\n")
+  var has_sent_command = false
+  loop {
+    connection.mark_idle()  // A shutdown doesn't wait for a connection that is between requests.
+    line = connection.read_line(max_line_size)
+    command = protocol.parse(line) catch mistake {
+      // A client that opens with something else may be speaking another protocol, so its later
+      // lines mustn't run as commands. A player's typo shouldn't cost them their round, though.
+      if mistake is :unknown_command and not has_sent_command {
+        return connection.send("{replies.stranger}\n")
+      }
+
+      connection.send("{replies.mistake(mistake)}\n")
+      continue
+    }
+
+    reply: Text = match command {
+      :blank => continue
+      :quit => return connection.send("{replies.farewell}\n")
+      :help => replies.help
+      :best(name) => replies.best_rounds(name, database.state().best_rounds(name))
+    }
+
+    has_sent_command = true
+    connection.send("{reply}\n")
+  }
+}
+
+// The listener calls this whenever a connection ends, unless handle_connection returned normally.
+pub fn send_goodbye(socket: net.Conn, reason: listener.EndReason) {
+  message = match reason {
+    :full => "The server is full. Try again later.\n"
+    :idle => "You've been quiet for too long. Goodbye.\n"
+    :draining => "The server is shutting down. Goodbye.\n"
+    :too_long => "That line is too long. Goodbye.\n"
+    :stopped(_) | :closed | :aborted => return
+  }
+
+  _ = Net.write(socket, message)
+}
