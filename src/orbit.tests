@@ -1,0 +1,74 @@
+import ./clock { seconds_per_day }
+
+type Percent = Int where 0 <= it <= 100
+
+fn satellite_at(period: Percent, phase: Percent, tilt: Percent, latitude: Percent) -> Satellite {
+  place_in_ranges(F64(period) / 100.0, F64(phase) / 100.0, F64(tilt) / 100.0, F64(latitude) / 100.0)
+}
+
+// A plain model, by spherical trigonometry. The satellite is in view when the point under it is
+// close enough to the observer.
+fn is_in_view(elements: Elements, time: Int) -> Bool {
+  Elements { period, phase, inclination, latitude } = elements
+  along = phase + 2.0 * pi * F64(time) / period
+  ground_latitude = (inclination.sin() * along.sin()).asin()
+  right_ascension = (inclination.cos() * along.sin()).atan2(along.cos())
+  hour_angle = 2.0 * pi * F64(time) / 86_164.1 - right_ascension
+  cos_distance = latitude.sin() * ground_latitude.sin()
+    + latitude.cos() * ground_latitude.cos() * hour_angle.cos()
+  radius = (398_600.4 * period * period / (4.0 * pi * pi)).pow(1.0 / 3.0)
+  cos_distance > 6_371.0 / radius
+}
+
+fn rises_by_watching_each_second(
+  satellite: Satellite,
+  start: SkyTime,
+  end: SkyTime,
+) -> List<SkyTime> {
+  elements = reveal satellite.elements
+  var rises = List<SkyTime>()
+  for time in start + 1..end {
+    if is_in_view(elements, time) and not is_in_view(elements, time - 1) { rises.push(time) }
+  }
+
+  rises
+}
+
+test "the rises are those that someone watching each second would see" (
+  period: Percent,
+  phase: Percent,
+  tilt: Percent,
+  latitude: Percent,
+  start_hour: u16,
+) {
+  set_time_limit(120s)
+  satellite = satellite_at(period, phase, tilt, latitude)
+  start = Int(start_hour) * 3_600
+  end = start + seconds_per_day / 2
+  expect satellite.rises_between(start, end) == rises_by_watching_each_second(satellite, start, end)
+}
+
+// From the pole, a polar satellite with a period of 6,000 s is in view within 26.78° of the zenith.
+// It starts over the equator, so it rises 63.22° into each lap, which is after 1,053.7 s.
+test "a polar satellite rises once a lap at the pole" {
+  elements = Elements { period: 6_000.0, phase: 0.0, inclination: pi / 2.0, latitude: pi / 2.0 }
+  satellite = Satellite { elements: Hidden(elements) }
+  expect satellite.rises_between(0, 18_000) == [1_054, 7_054, 13_054]
+  expect satellite.rises_between(1_053, 7_055) == [1_054, 7_054]
+  expect satellite.rises_between(1_054, 7_054) == []
+}
+
+test "a pass that only lasts a few seconds is found" {
+  elements = Elements { period: 6_000.0, phase: 0.0, inclination: 0.0, latitude: pi / 2.0 }
+  lowest_in_view = (planet_radius / elements.radius()).asin()
+  grazing = Elements { ..elements, inclination: lowest_in_view + 0.000_01 }
+  rises = Satellite { elements: Hidden(grazing) }.rises_between(0, 6_000)
+  expect rises is [rise] and 1_490 < rise < 1_500
+}
+
+test "every satellite rises at least twice a day, even at the ends of the ranges" {
+  satellite = satellite_at(each(0, 100), each(0, 37), each(0, 53, 87, 100), each(0, 50, 100))
+  for day in 0..30 {
+    expect satellite.rises_between(day * seconds_per_day, (day + 1) * seconds_per_day).size >= 2
+  }
+}
