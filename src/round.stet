@@ -1,0 +1,64 @@
+// One round: the puzzle that the player sees, and the answer that they don't.
+must only panic explicitly
+
+import ./clock { SkyTime, seconds_per_day }
+import ./orbit { Satellite }
+import ./scoring
+
+pub const sighting_count = 10
+
+// Every satellite rises at least twice a day, so a week on each side of the cutoff is plenty.
+const search_span = 7 * seconds_per_day
+const latest_cutoff = 365 * seconds_per_day
+
+pub type Cutoff = Int where search_span <= it <= latest_cutoff
+
+pub type Puzzle { pub readonly sightings: List<SkyTime>, pub readonly cutoff: Cutoff }
+  claim @sightings.size == sighting_count
+  claim every i in 1..@sightings.size { @sightings[i - 1] < @sightings[i] }
+  claim every sighting in @sightings { sighting < @cutoff }
+
+// A round can't be copied, and the only way to learn its answer uses it up.
+pub unique type Round { pub readonly puzzle: Puzzle, next_rise: SkyTime }
+  claim @next_rise >= @puzzle.cutoff
+
+pub data Verdict { guess: SkyTime, rise: SkyTime, minutes_off: Size }
+
+// The cutoff is drawn without looking at the satellite, so it's no hint about the next rise.
+pub fn random_round() -> Round uses Random {
+  cutoff = search_span + 60 * Random.below((latest_cutoff - search_span) / 60)
+  round_for(orbit.random_satellite(), cutoff)
+}
+
+fn round_for(satellite: Satellite, cutoff: Cutoff) -> Round {
+  rises = satellite.rises_between(cutoff - search_span, cutoff + search_span)
+  split_at_cutoff(rises, cutoff) else panic("every satellite rises at least twice a day")
+}
+
+// Returns none if there are too few rises on either side of the cutoff.
+fn split_at_cutoff(rises: [SkyTime], cutoff: Cutoff) -> Round? {
+  proved require every i in 1..rises.size { rises[i - 1] < rises[i] }
+
+  // The sightings and the answer are real rises, and no rise between them is left out.
+  claim if result is some(round) {
+    rises.has(round.next_rise)
+      and round.puzzle.cutoff == cutoff
+      and every sighting in round.puzzle.sightings { rises.has(sighting) }
+      and every rise in rises {
+        if round.puzzle.sightings[0] <= rise < round.next_rise { round.puzzle.sightings.has(rise) }
+      }
+  }
+
+  next = try rises.find_where(rise => rise >= cutoff)
+  if next < sighting_count { return none }
+
+  puzzle = Puzzle { sightings: copy rises[next - sighting_count..next], cutoff }
+  Round { puzzle, next_rise: rises[next] }
+}
+
+pub fn Round.judge(take self, guess: SkyTime) -> Verdict {
+  claim result.guess == guess and result.rise == old @next_rise
+  claim result.minutes_off == scoring.minutes_off(result.guess, result.rise)
+
+  Verdict { guess, rise: @next_rise, minutes_off: scoring.minutes_off(guess, @next_rise) }
+}
