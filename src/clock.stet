@@ -20,6 +20,12 @@ pub fn show(time: SkyTime) -> Text {
   "day {time / seconds_per_day + 1} {hours.zero_pad(2)}:{minutes.zero_pad(2)}:{seconds.zero_pad(2)}"
 }
 
+// Writes a number of seconds as "1h 05m 09s".
+pub fn show_gap(seconds: Int) -> Text {
+  minutes = seconds % seconds_per_hour / 60
+  "{seconds / seconds_per_hour}h {minutes.zero_pad(2)}m {(seconds % 60).zero_pad(2)}s"
+}
+
 pub fn parse_day(word: Str) -> Day? { Day.of(try word.parse_digits(10)) }
 
 // Reads HH:MM or HH:MM:SS. The hour may have just one digit.

@@ -1,6 +1,7 @@
 expect show(0) == "day 1 00:00:00"
 expect show(86_399) == "day 1 23:59:59"
 expect show(11 * 86_400 + 7 * 3_600 + 5 * 60 + 9) == "day 12 07:05:09"
+expect show_gap(13 * 3_600 + 5 * 60 + 9) == "13h 05m 09s"
 
 expect parse_time_of_day("7:05") == 25_500
 expect parse_time_of_day("23:59:59") == 86_399

@@ -1,5 +1,6 @@
 // These tests run the real main on a simulated network, disk and clock.
 import server/scenarios { checkpoint, send_sigterm, wait, write_bytes }
+import ./clock { SkyTime }
 import ./replies
 
 with scenarios
@@ -18,6 +19,38 @@ fn connect(connection: Str) { expect receive(connection) == replies.welcome }
 // Sends a line, and returns the reply, which is empty if there wasn't one.
 fn send(connection: Str, line: Str) -> Text {
   write_bytes(connection, "{line}\r\n", 10s).bytes().utf8_lossy().trim_end()
+}
+
+// Returns every time in a reply, in order.
+fn times_in(reply: Str) -> List<SkyTime> {
+  words = reply.words().map(word => word.trim_chars(ascii_set(".,")))
+  var times = List<SkyTime>()
+  for index, word in words {
+    if word != "day" { continue }
+    day = clock.parse_day(words[index + 1]) else panic("a day should follow")
+    time = clock.parse_time_of_day(words[index + 2]) else panic("a time should follow")
+    times.push(clock.on_day(day, time))
+  }
+
+  times
+}
+
+test "each round lists ten new sightings in order, and then a later cutoff" {
+  with_server(() => {
+    connect("ann")
+    expect send("ann", "play") == replies.no_name
+    expect send("ann", "best") == replies.no_name
+
+    first = times_in(send("ann", "play Ann"))
+    second = times_in(send("ann", "play"))
+    for times in [first, second] {
+      expect times.size == 11
+      for index in 1..times.size { expect times[index - 1] < times[index] }
+    }
+
+    expect first != second
+    expect send("ann", "best") == "ann has no rounds yet."
+  })
 }
 
 test "a visitor can ask for help, look up a player and leave" {

@@ -1,19 +1,27 @@
 // The words that players read. A reply has no line ending after its last line.
 import time
+import ./clock
 import ./player { Name, PlayedRound, max_name_size }
 import ./protocol { Mistake }
+import ./round { Puzzle }
 
-pub const welcome = "Welcome to Guess the Rise. Type 'help' for the commands."
+pub const welcome = """
+  Welcome to Guess the Rise. There's a satellite up there: can you tell when it will next rise?
+  Type 'play' and your name to begin, or 'help' for the commands.
+  """
 
 pub const help = """
-  best NAME   show a player's best rounds
-  help        show this list
-  quit        leave
+  play [NAME]    start a round (your name is only needed the first time)
+  best [NAME]    show your best rounds, or another player's
+  help           show this list
+  quit           leave
   """
 
 pub const farewell = "Clear skies!"
 
 pub const stranger = "That isn't a command. Connect again, and type 'help' for the list."
+
+pub const no_name = "Who's watching? Type 'play' and your name, as in 'play ann'."
 
 pub fn mistake(kind: Mistake) -> Text {
   match kind {
@@ -22,12 +30,25 @@ pub fn mistake(kind: Mistake) -> Text {
   }
 }
 
+pub fn puzzle(puzzle: Puzzle) -> Text {
+  var reply = "A new satellite! Its last {puzzle.sightings.size} rises were:"
+  for index, sighting in puzzle.sightings {
+    reply.add("\n  {clock.show(sighting).pad_start(16)}")
+    if index > 0 {
+      gap = clock.show_gap(sighting - puzzle.sightings[index - 1])
+      reply.add("  {gap.pad_start(11)} later")
+    }
+  }
+
+  reply + "\nThe cutoff is {clock.show(puzzle.cutoff)}. When does it next rise?"
+}
+
 pub fn best_rounds(name: Name, rounds: [PlayedRound]) -> Text {
   if rounds.is_empty() { return "{name} has no rounds yet." }
 
   var reply = "The best rounds of {name}:"
-  for index, round in rounds {
-    reply.add("\n  {index + 1}. {time.date(round.at)}  {round.minutes_off} min off")
+  for index, played in rounds {
+    reply.add("\n  {index + 1}. {time.date(played.at)}  {played.minutes_off} min off")
   }
 
   reply

@@ -3,7 +3,7 @@ import net
 import server/listener
 import ./protocol
 import ./replies
-import ./state { database }
+import ./session { Session }
 
 const max_line_size = 1_024
 
@@ -15,7 +15,7 @@ pub const options: listener.Options = listener.Options {
 
 pub fn handle_connection(edit connection: listener.Connection) {
   connection.send("{replies.welcome}\n")
-  var has_sent_command = false
+  var visit = Session.new(), has_sent_command = false
   loop {
     connection.mark_idle()  // A shutdown doesn't wait for a connection that is between requests.
     line = connection.read_line(max_line_size)
@@ -34,7 +34,8 @@ pub fn handle_connection(edit connection: listener.Connection) {
       :blank => continue
       :quit => return connection.send("{replies.farewell}\n")
       :help => replies.help
-      :best(name) => replies.best_rounds(name, database.state().best_rounds(name))
+      :play(name) => visit.play(name)
+      :best(name) => visit.best_rounds(name)
     }
 
     has_sent_command = true
