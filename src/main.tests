@@ -53,6 +53,44 @@ test "each round lists ten new sightings in order, and then a later cutoff" {
   })
 }
 
+test "a round takes one guess, and a mistyped one doesn't count" {
+  with_server(() => {
+    connect("ann")
+    expect send("ann", "12:00") == replies.no_round
+
+    cutoff = times_in(send("ann", "play ann"))[10]
+    expect send("ann", "12:99").starts_with("Write a time as")
+
+    reply = send("ann", clock.show(cutoff - 3_600))
+    [rise, guess] = times_in(reply) else panic("a verdict has two times")
+    minutes = (F64(rise - guess) / 60.0).round()
+    expect rise >= cutoff and guess == cutoff - 3_600
+    expect reply.contains("You were {minutes} minutes early")
+
+    expect send("ann", clock.show(rise)) == replies.no_round
+  })
+}
+
+test "a guess without a day is the first such time from the cutoff on" {
+  with_server(() => {
+    connect("ann")
+    for delay in [0, 60, 43_200, 86_399] {
+      meant = times_in(send("ann", "play ann"))[10] + delay
+      time_of_day = clock.show(meant).last_bytes(8)
+      expect times_in(send("ann", time_of_day))[1] == meant
+    }
+  })
+}
+
+test "one connection can't guess at another's round" {
+  with_server(() => {
+    for connection in ["ann", "bo"] { connect(connection) }
+    _ = send("ann", "play ann")
+    expect send("bo", "12:00") == replies.no_round
+    expect send("ann", "12:00").starts_with("It rose on")
+  })
+}
+
 test "a visitor can ask for help, look up a player and leave" {
   with_server(() => {
     connect("ann")

@@ -1,13 +1,19 @@
 // Parses a line into a command.
+must not panic
+
+import ./clock { SkyTime, TimeOfDay }
 import ./player { Name }
 
-pub type Command = play(Name?) | best(Name?) | help | quit | blank
+pub type Guess = exact(SkyTime) | after_cutoff(TimeOfDay)
 
-pub type Mistake = unknown_command | bad_name
+pub type Command = play(Name?) | guess(Guess) | best(Name?) | help | quit | blank
+
+pub type Mistake = unknown_command | bad_name | bad_time
 
 pub fn parse(line: [u8]) -> Command {
   text = (line.utf8() else fail Mistake.unknown_command).lower_ascii()
-  match text.words().list()[..] {
+  words = text.words().list()
+  match words[..] {
     [] => :blank
     ["play"] => :play(none)
     ["play", name] => :play(parse_name(name))
@@ -16,8 +22,21 @@ pub fn parse(line: [u8]) -> Command {
     ["play" | "best", ..] => fail Mistake.bad_name
     ["help"] => :help
     ["quit"] => :quit
+    ["guess", ..] => :guess(parse_guess(words[1..]))
+    [first, ..] if first == "day" or first[0].is_digit() => :guess(parse_guess(words))
     else => fail Mistake.unknown_command
   }
 }
 
 fn parse_name(word: Str) -> Name { Name.of(word) else fail Mistake.bad_name }
+
+fn parse_guess(words: [Str]) -> Guess {
+  match words {
+    [time] => :after_cutoff(parse_time(time))
+    ["day", day, time] | [day, time] =>
+      :exact(clock.on_day(clock.parse_day(day) else fail Mistake.bad_time, parse_time(time)))
+    else => fail Mistake.bad_time
+  }
+}
+
+fn parse_time(word: Str) -> TimeOfDay { clock.parse_time_of_day(word) else fail Mistake.bad_time }

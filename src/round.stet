@@ -1,7 +1,7 @@
 // One round: the puzzle that the player sees, and the answer that they don't.
 must only panic explicitly
 
-import ./clock { SkyTime, seconds_per_day }
+import ./clock { SkyTime, TimeOfDay, seconds_per_day }
 import ./orbit { Satellite }
 import ./scoring
 
@@ -54,6 +54,13 @@ fn split_at_cutoff(rises: [SkyTime], cutoff: Cutoff) -> Round? {
 
   puzzle = Puzzle { sightings: copy rises[next - sighting_count..next], cutoff }
   Round { puzzle, next_rise: rises[next] }
+}
+
+// Returns when a clock next shows this time, counting from the cutoff.
+pub fn Puzzle.next_time_at(self, time: TimeOfDay) -> SkyTime {
+  claim result % seconds_per_day == time and @cutoff <= result < @cutoff + seconds_per_day
+
+  @cutoff + (time - @cutoff).floor_mod(seconds_per_day)
 }
 
 pub fn Round.judge(take self, guess: SkyTime) -> Verdict {

@@ -35,6 +35,7 @@ pub fn handle_connection(edit connection: listener.Connection) {
       :quit => return connection.send("{replies.farewell}\n")
       :help => replies.help
       :play(name) => visit.play(name)
+      :guess(guess) => visit.guess(guess)
       :best(name) => visit.best_rounds(name)
     }
 
