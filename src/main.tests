@@ -1,5 +1,8 @@
 // These tests run the real main on a simulated network, disk and clock.
-import server/scenarios { checkpoint, send_sigterm, wait, write_bytes }
+import tasks
+import server/scenarios {
+  checkpoint, power_loss, send_sigterm, set_disk_fault, start, wait, write_bytes,
+}
 import ./clock { SkyTime }
 import ./replies
 
@@ -88,6 +91,102 @@ test "one connection can't guess at another's round" {
     _ = send("ann", "play ann")
     expect send("bo", "12:00") == replies.no_round
     expect send("ann", "12:00").starts_with("It rose on")
+  })
+}
+
+// Returns the number that comes before each `word` in a reply.
+fn numbers_before(word: Str, reply: Str) -> List<Int> {
+  words = reply.words().list()
+  var numbers = List<Int>()
+  for index in 1..words.size {
+    if words[index] == word {
+      numbers.push(words[index - 1].to_int() else panic("no number"))
+    }
+  }
+
+  numbers
+}
+
+// Plays a round with a guess that's days late, and returns the verdict.
+fn play_late(connection: Str, name: Str, days_late: Int) -> Text {
+  cutoff = times_in(send(connection, "play {name}"))[10]
+  send(connection, clock.show(cutoff + days_late * 86_400))
+}
+
+fn best_errors(connection: Str, name: Str) -> List<Int> {
+  numbers_before("min", send(connection, "best {name}"))
+}
+
+test "a player's five best rounds are kept, and survive a power failure" {
+  with_server(() => {
+    connect("ann")
+    var errors = List<Int>()
+    for (days_late, expected) in [
+      (4, "your best round yet"),
+      (8, "number 2 among"),
+      (6, "number 2 among"),
+      (10, "number 4 among"),
+      (12, "number 5 among"),
+      (14, "isn't among"),
+      (2, "your best round yet"),
+    ] {
+      verdict = play_late("ann", "ann", days_late)
+      expect verdict.contains(expected)
+      errors.append(numbers_before("minutes", verdict))
+    }
+
+    power_loss()
+    start([])
+    connect("reader")
+    expect best_errors("reader", "ann") == errors.sorted()[..5]
+    expect best_errors("reader", "bo") == []
+  })
+}
+
+test "rounds that end at once under one name are all counted" {
+  with_server(() => {
+    simulate(only: [], () => {
+      verdicts = tasks.map_index(3, i => {
+        connect("client-{i}")
+        play_late("client-{i}", "ann", 2)
+      })
+
+      errors = verdicts.flat_map(verdict => numbers_before("minutes", verdict))
+      expect errors.size == 3 and best_errors("client-0", "ann") == errors.sorted()
+    })
+  })
+}
+
+test "when the disk is full, a player still gets the verdict, and is told that it wasn't saved" {
+  with_server(() => {
+    connect("ann")
+    set_disk_fault(:full)
+    verdict = play_late("ann", "ann", 2)
+    expect verdict.starts_with("It rose on") and verdict.contains(replies.not_saved)
+    expect best_errors("ann", "ann") == []
+
+    set_disk_fault(:ok)
+    expect play_late("ann", "ann", 2).contains("your best round yet")
+  })
+}
+
+// This runs many times, each with a crash, a power loss or a disk fault at a different step.
+test "whatever fails, what a player is told about saving is true" {
+  with_server(() => {
+    connect("ann")
+    first = numbers_before("minutes", play_late("ann", "ann", 4))
+    cutoff = times_in(send("ann", "play"))[10]
+    verdict = simulate(() => send("ann", clock.show(cutoff + 2 * 86_400)))
+
+    connect("reader")
+    saved = best_errors("reader", "ann")
+    if verdict.contains("your best round yet") {
+      expect saved == numbers_before("minutes", verdict) + first
+    } else if verdict.contains(replies.not_saved) {
+      expect saved == first
+    } else {
+      expect saved.last_items(1) == first and saved.size <= 2
+    }
   })
 }
 

@@ -1,7 +1,10 @@
 // A player's name and best rounds.
+must not panic
+
 import server/store
 
 pub const max_name_size = 20
+pub const rounds_kept = 5
 
 // Names are shown to other players, so they can't hold anything that a terminal would act on.
 pub type Name = Text where is_name(it)
@@ -13,5 +16,43 @@ fn is_name(text: Str) -> Bool {
 pub data PlayedRound { minutes_off: Size, at: Moment }
 
 pub type Player { pub readonly best: List<PlayedRound> = [] }
+  claim @best.size <= rounds_kept
+  claim every i in 1..@best.size { @best[i - 1].minutes_off <= @best[i].minutes_off }
 
 pub Player is store.Row
+
+pub fn Player.new() -> Player { Player {} }
+
+// Returns the index that a round would take among the best, or none if it isn't good enough. In a
+// tie, the earlier round stays ahead.
+pub fn Player.place_for(self, minutes_off: Size) -> Size? {
+  claim (result is none)
+    == (@best.size == rounds_kept and @best.all(kept => kept.minutes_off <= minutes_off))
+
+  place = @best.find_where(kept => kept.minutes_off > minutes_off) else @best.size
+  if place < rounds_kept { place } else { none }
+}
+
+// Keeps a round if it's among the best, and returns its index there.
+pub fn Player.record(edit self, played: PlayedRound) -> Size? {
+  claim result == (old self).place_for(played.minutes_off)
+  claim match result {
+    some(place) =>
+      @best == ((old @best)[..place] + [played] + (old @best)[place..]).first_items(rounds_kept)
+    none => @best == old @best
+  }
+
+  // Playing never costs a player anything, and a round only makes way for a better one.
+  claim @is_at_least_as_good_as(old self)
+  claim every kept in old @best { @best.has(kept) or played.minutes_off < kept.minutes_off }
+
+  place = try @place_for(played.minutes_off)
+  @best.insert(place, played)
+  @best.truncate(rounds_kept)
+  place
+}
+
+pub fn Player.is_at_least_as_good_as(self, other: Player) -> Bool {
+  @best.size >= other.best.size
+    and every i in 0..other.best.size { @best[i].minutes_off <= other.best[i].minutes_off }
+}

@@ -1,10 +1,11 @@
 // The words that players read. A reply has no line ending after its last line.
 import time
 import ./clock
-import ./player { Name, PlayedRound, max_name_size }
+import ./player { Name, PlayedRound, max_name_size, rounds_kept }
 import ./protocol { Mistake }
 import ./round { Puzzle, Verdict }
 import ./scoring
+import ./state { Recorded }
 
 pub const welcome = """
   Welcome to Guess the Rise. There's a satellite up there: can you tell when it will next rise?
@@ -52,23 +53,40 @@ pub fn puzzle(puzzle: Puzzle) -> Text {
 pub fn verdict(verdict: Verdict) -> Text {
   Verdict { guess, rise, minutes_off } = verdict
   direction = if guess < rise { "early" } else { "late" }
-  error: Text = if minutes_off == 0 {
-    "Spot on: 0 minutes off"
-  } else {
-    "You were {minutes_off.with_noun("minute", "minutes")} {direction}"
+  error: Text = match minutes_off {
+    0 => "Spot on: 0 minutes off"
+    1 => "You were 1 minute {direction}"
+    else => "You were {minutes_off} minutes {direction}"
   }
 
   "It rose on {clock.show(rise)}, and you said {clock.show(guess)}.\n"
     + "{error}, for a score of {scoring.score(minutes_off)}."
 }
 
+pub fn recorded(outcome: Recorded) -> Text {
+  match outcome {
+    :kept(0) => "That's your best round yet!"
+    :kept(place) => "That's number {place + 1} among your best rounds."
+    :not_among_best => "That isn't among your best {rounds_kept} rounds."
+    :table_full => "The table has no room for new players, so this round wasn't saved."
+  }
+}
+
+pub const not_saved = "Sorry, this round couldn't be saved."
+pub const maybe_saved = "Sorry, this round may not have been saved. Type 'best' to check."
+pub const play_again = "Type 'play' for another satellite."
+
 pub fn best_rounds(name: Name, rounds: [PlayedRound]) -> Text {
   if rounds.is_empty() { return "{name} has no rounds yet." }
 
   var reply = "The best rounds of {name}:"
   for index, played in rounds {
-    reply.add("\n  {index + 1}. {time.date(played.at)}  {played.minutes_off} min off")
+    score = column(scoring.score(played.minutes_off), 4)
+    error = column(played.minutes_off, 4)
+    reply.add("\n  {index + 1}. score {score}  {error} min off  {time.date(played.at)}")
   }
 
   reply
 }
+
+fn column(number: Int, width: Size) -> Text { "{number}".pad_start(width) }

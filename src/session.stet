@@ -1,5 +1,6 @@
 // One player's visit: who they are, and the round that they're playing.
-import ./player { Name }
+import server/rules
+import ./player { Name, PlayedRound }
 import ./protocol { Guess }
 import ./replies
 import ./round { Round }
@@ -25,12 +26,27 @@ pub fn Session.guess(edit self, guess: Guess) -> Text {
   claim @open_round is none
 
   finished = @open_round.take() else return replies.no_round
+  name = @name else panic("a round only starts once the player has a name")
   time = match guess {
     :exact(time) => time
     :after_cutoff(time_of_day) => finished.puzzle.next_time_at(time_of_day)
   }
 
-  replies.verdict(finished.judge(time))
+  verdict = finished.judge(time)
+  "{replies.verdict(verdict)}\n{save_round(name, verdict.minutes_off)} {replies.play_again}"
+}
+
+// Waits until the round is on disk, and returns what to tell the player about it.
+fn save_round(name: Name, minutes_off: Size) -> Text {
+  outcome = database.change(rules.no_caller(), (state, tx) => state.record(name, PlayedRound {
+    minutes_off,
+    at: tx.now,
+  })) catch e {
+    Log.line("can't save a round: {e}")
+    return if e.had_no_effect() { replies.not_saved } else { replies.maybe_saved }
+  }
+
+  replies.recorded(outcome)
 }
 
 pub fn Session.best_rounds(self, asked_for: Name?) -> Text {

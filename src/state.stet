@@ -12,7 +12,27 @@ pub State is store.Tables
 pub const database = saved_state.Database<State>.new()
 
 pub State is saved_state.Stored {
-  fn rules(_before: State, _after: State, edit _tx: saved_state.Tx) {}
+  fn rules(before: State, after: State, edit tx: saved_state.Tx) {
+    only_improves = after.players.all_changes(before.players, (_, was, now) => match (was, now) {
+      (none, _) => true
+      (some(_), none) => false
+      (some(earlier), some(later)) => later.is_at_least_as_good_as(earlier)
+    })
+
+    tx.guard_rule("a player's best rounds never get worse", only_improves)
+  }
+}
+
+// What became of a finished round. A place is an index among the player's best rounds.
+pub type Recorded = kept(place: Size) | not_among_best | table_full
+
+pub fn State.record(edit self, name: Name, played: PlayedRound) -> Recorded {
+  if @players.size() >= max_players and not @players.has(name) { return :table_full }
+
+  var holder = @players.get(name) else Player.new()
+  place = holder.record(played) else return :not_among_best
+  @players.put(name, holder)
+  :kept(place)
 }
 
 pub fn State.best_rounds(self, name: Name) -> List<PlayedRound> { @players.get(name)?.best else [] }

@@ -1,0 +1,31 @@
+fn missed_by(minutes_off: Size) -> PlayedRound { PlayedRound { minutes_off, at: Moment.epoch() } }
+
+// Returns whether the rules allow this edit, starting from a State in which Ann was 5 minutes off.
+fn is_allowed(make_edit: fn(edit State)) -> Bool {
+  var before = State {}
+  _ = before.record("ann", missed_by(5))
+
+  var after = copy before, tx = saved_state.fake_tx("", Moment.epoch())
+  make_edit(edit after)
+  saved_state.run_rules(before, after, edit tx)
+  tx.broken_rule is none
+}
+
+test "no change may remove a best round or make it worse" {
+  expect is_allowed(state => { _ = state.record("ann", missed_by(9)) })
+  expect not is_allowed(state => state.players.remove("ann"))
+  expect not is_allowed(state => state.players.put("ann", Player.new()))
+  expect not is_allowed(state => {
+    state.players.remove("ann")
+    _ = state.record("ann", missed_by(6))
+  })
+}
+
+test "a full table turns away new names, and still serves the players in it" {
+  set_time_limit(120s)
+  var state = State {}
+  for number in 0..max_players { expect state.record("{number}", missed_by(5)) == :kept(0) }
+
+  expect state.record("ann", missed_by(0)) == :table_full
+  expect state.record("7", missed_by(0)) == :kept(0)
+}
