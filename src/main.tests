@@ -143,6 +143,21 @@ test "a player's five best rounds are kept, and survive a power failure" {
   })
 }
 
+test "the leaders are listed best first, even after a restart" {
+  with_server(() => {
+    connect("client")
+    expect send("client", "top") == "Nobody has finished a round yet."
+    _ = play_late("client", "ann", 30)
+    _ = play_late("client", "bo", 2)
+
+    send_sigterm()
+    start([])
+    connect("reader")
+    names = send("reader", "top").lines()[1..].map(line => line.words().list()[1])
+    expect names == ["bo", "ann"]
+  })
+}
+
 test "rounds that end at once under one name are all counted" {
   with_server(() => {
     simulate(only: [], () => {

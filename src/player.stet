@@ -2,6 +2,7 @@
 must not panic
 
 import server/store
+import ./scoring
 
 pub const max_name_size = 20
 pub const rounds_kept = 5
@@ -51,6 +52,11 @@ pub fn Player.record(edit self, played: PlayedRound) -> Size? {
   @best.truncate(rounds_kept)
   place
 }
+
+pub fn Player.total_score(self) -> Int { @best.sum(played => scoring.score(played.minutes_off)) }
+
+// Returns when the best rounds last changed.
+pub fn Player.last_improved(self) -> Moment? { @best.map(played => played.at).max() }
 
 pub fn Player.is_at_least_as_good_as(self, other: Player) -> Bool {
   @best.size >= other.best.size

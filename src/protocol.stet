@@ -6,7 +6,7 @@ import ./player { Name }
 
 pub type Guess = exact(SkyTime) | after_cutoff(TimeOfDay)
 
-pub type Command = play(Name?) | guess(Guess) | best(Name?) | help | quit | blank
+pub type Command = play(Name?) | guess(Guess) | best(Name?) | top | help | quit | blank
 
 pub type Mistake = unknown_command | bad_name | bad_time
 
@@ -20,6 +20,7 @@ pub fn parse(line: [u8]) -> Command {
     ["best"] => :best(none)
     ["best", name] => :best(parse_name(name))
     ["play" | "best", ..] => fail Mistake.bad_name
+    ["top"] => :top
     ["help"] => :help
     ["quit"] => :quit
     ["guess", ..] => :guess(parse_guess(words[1..]))

@@ -1,7 +1,7 @@
 // The words that players read. A reply has no line ending after its last line.
 import time
 import ./clock
-import ./player { Name, PlayedRound, max_name_size, rounds_kept }
+import ./player { Name, PlayedRound, Player, max_name_size, rounds_kept }
 import ./protocol { Mistake }
 import ./round { Puzzle, Verdict }
 import ./scoring
@@ -17,6 +17,7 @@ pub const help = """
   14:05          guess the next rise, as HH:MM or HH:MM:SS: the first such time from the cutoff on
   day 12 14:05   guess a time on a given day
   best [NAME]    show your best rounds, or another player's
+  top            show the leading players
   help           show this list
   quit           leave
   """
@@ -84,6 +85,18 @@ pub fn best_rounds(name: Name, rounds: [PlayedRound]) -> Text {
     score = column(scoring.score(played.minutes_off), 4)
     error = column(played.minutes_off, 4)
     reply.add("\n  {index + 1}. score {score}  {error} min off  {time.date(played.at)}")
+  }
+
+  reply
+}
+
+pub fn leaders(players: [(Name, Player)]) -> Text {
+  if players.is_empty() { return "Nobody has finished a round yet." }
+
+  var reply: Text = "The leaders, by the total of their best {rounds_kept} scores:"
+  for index, (name, leader) in players {
+    total = column(leader.total_score(), 4)
+    reply.add("\n  {column(index + 1, 2)}. {name.pad_end(max_name_size)}  {total}")
   }
 
   reply

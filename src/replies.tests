@@ -8,3 +8,20 @@ test "a verdict says which way the guess was off" {
   expect verdict(Verdict { guess: 3_629, rise: 3_600, minutes_off: 0 })
     .ends_with("\nSpot on: 0 minutes off, for a score of 1000.")
 }
+
+test "the tables line up" {
+  var ann = Player.new()
+  for minutes_off in [90, 0] {
+    _ = ann.record(PlayedRound { minutes_off, at: Moment.epoch() })
+  }
+
+  expect best_rounds("ann", ann.best) == """
+    The best rounds of ann:
+      1. score 1000     0 min off  1970-01-01
+      2. score  100    90 min off  1970-01-01
+    """
+  expect leaders([("ann", ann)]) == """
+    The leaders, by the total of their best 5 scores:
+       1. ann                   1100
+    """
+}

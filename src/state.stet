@@ -4,8 +4,21 @@ import server/store
 import ./player { Name, PlayedRound, Player }
 
 const max_players = 100_000
+const leaders_shown = 10
 
-pub type State { players: store.Table<Name, Player> = store.Table(max_rows: max_players) }
+// The highest total comes first. In a tie, so does the player who got there first.
+data PlayerIndexes { rank: store.Index<(Int, Moment)> }
+
+PlayerIndexes is store.Indexes<Name, Player> {
+  fn add_keys(edit self, _name: Name, holder: Player) {
+    if holder.last_improved() is some(since) { @rank.add((-holder.total_score(), since)) }
+  }
+}
+
+pub type State {
+  players: store.Table<Name, Player, store.InMemory, PlayerIndexes> =
+    store.Table(max_rows: max_players),
+}
 
 pub State is store.Tables
 
@@ -36,3 +49,7 @@ pub fn State.record(edit self, name: Name, played: PlayedRound) -> Recorded {
 }
 
 pub fn State.best_rounds(self, name: Name) -> List<PlayedRound> { @players.get(name)?.best else [] }
+
+pub fn State.leaders(self) -> List<(Name, Player)> {
+  @players.all_by(it => it.rank).limit(leaders_shown).to_list()
+}

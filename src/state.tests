@@ -29,3 +29,18 @@ test "a full table turns away new names, and still serves the players in it" {
   expect state.record("ann", missed_by(0)) == :table_full
   expect state.record("7", missed_by(0)) == :kept(0)
 }
+
+test "the leaders are the ten highest totals, and a tie goes to whoever was first" {
+  var state = State {}
+  for number in 0..12 { _ = state.record("p{number}", missed_by(20 + number)) }
+  for (second, name, minutes_off) in [
+    (1, "zed", 0),
+    (2, "ann", 10),
+    (3, "ann", 10),
+    (4, "p11", 1),
+  ] {
+    _ = state.record(name, PlayedRound { minutes_off, at: Moment.from_seconds(second) })
+  }
+
+  expect state.leaders().map(((name, _)) => name).join(" ") == "p11 zed ann p0 p1 p2 p3 p4 p5 p6"
+}

@@ -4,6 +4,7 @@ import server/listener
 import ./protocol
 import ./replies
 import ./session { Session }
+import ./state { database }
 
 const max_line_size = 1_024
 
@@ -34,6 +35,7 @@ pub fn handle_connection(edit connection: listener.Connection) {
       :blank => continue
       :quit => return connection.send("{replies.farewell}\n")
       :help => replies.help
+      :top => replies.leaders(database.state().leaders())
       :play(name) => visit.play(name)
       :guess(guess) => visit.guess(guess)
       :best(name) => visit.best_rounds(name)
