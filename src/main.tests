@@ -172,6 +172,24 @@ test "rounds that end at once under one name are all counted" {
   })
 }
 
+test "one address can add 500 names in a day, and its old names can still play" {
+  set_time_limit(120s)
+  with_server(() => {
+    connect("greedy")
+    for number in 0..500 {
+      expect send("greedy", "play p{number}\n12:00").contains("your best round yet")
+    }
+
+    expect play_late("greedy", "ann", 2).contains(replies.too_many_names)
+    expect best_errors("greedy", "ann") == []
+    expect play_late("greedy", "p0", 4).contains("number 2 among")
+
+    wait(48h)
+    connect("later")
+    expect play_late("later", "ann", 2).contains("your best round yet")
+  })
+}
+
 test "when the disk is full, a player still gets the verdict, and is told that it wasn't saved" {
   with_server(() => {
     connect("ann")

@@ -73,6 +73,9 @@ pub fn recorded(outcome: Recorded) -> Text {
   }
 }
 
+pub const too_many_names =
+  "Your address has added too many names today, so this round wasn't saved."
+
 pub const not_saved = "Sorry, this round couldn't be saved."
 pub const maybe_saved = "Sorry, this round may not have been saved. Type 'best' to check."
 pub const play_again = "Type 'play' for another satellite."

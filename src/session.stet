@@ -1,4 +1,5 @@
 // One player's visit: who they are, and the round that they're playing.
+import server/rate
 import server/rules
 import ./player { Name, PlayedRound }
 import ./protocol { Guess }
@@ -6,9 +7,13 @@ import ./replies
 import ./round { Round }
 import ./state { database }
 
-pub type Session { name: Name? = none, open_round: Round? = none }
+// The table never drops a player, so without this one client could fill it in minutes.
+const new_names = rate.Rate { name: "new names", n: 500, per: 24h }
 
-pub fn Session.new() -> Session { Session {} }
+// `source` stands for the client's address.
+pub type Session { source: u64, name: Name? = none, open_round: Round? = none }
+
+pub fn Session.new(source: u64) -> Session { Session { source } }
 
 // Starts a round, and drops any that's still open.
 pub fn Session.play(edit self, new_name: Name?) -> Text {
@@ -33,11 +38,14 @@ pub fn Session.guess(edit self, guess: Guess) -> Text {
   }
 
   verdict = finished.judge(time)
-  "{replies.verdict(verdict)}\n{save_round(name, verdict.minutes_off)} {replies.play_again}"
+  "{replies.verdict(verdict)}\n{@save_round(name, verdict.minutes_off)} {replies.play_again}"
 }
 
 // Waits until the round is on disk, and returns what to tell the player about it.
-fn save_round(name: Name, minutes_off: Size) -> Text {
+fn Session.save_round(self, name: Name, minutes_off: Size) -> Text {
+  is_new = not database.state().has_player(name)
+  if is_new and not rate.spend(new_names, "{@source}", 1) { return replies.too_many_names }
+
   outcome = database.change(rules.no_caller(), (state, tx) => state.record(name, PlayedRound {
     minutes_off,
     at: tx.now,

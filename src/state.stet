@@ -48,6 +48,8 @@ pub fn State.record(edit self, name: Name, played: PlayedRound) -> Recorded {
   :kept(place)
 }
 
+pub fn State.has_player(self, name: Name) -> Bool { @players.has(name) }
+
 pub fn State.best_rounds(self, name: Name) -> List<PlayedRound> { @players.get(name)?.best else [] }
 
 pub fn State.leaders(self) -> List<(Name, Player)> {

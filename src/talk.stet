@@ -16,7 +16,7 @@ pub const options: listener.Options = listener.Options {
 
 pub fn handle_connection(edit connection: listener.Connection) {
   connection.send("{replies.welcome}\n")
-  var visit = Session.new(), has_sent_command = false
+  var visit = Session.new(connection.source()), has_sent_command = false
   loop {
     connection.mark_idle()  // A shutdown doesn't wait for a connection that is between requests.
     line = connection.read_line(max_line_size)
