@@ -223,6 +223,21 @@ test "whatever fails, what a player is told about saving is true" {
   })
 }
 
+test "nothing about a round is logged" {
+  with_server(() => {
+    connect("ann")
+    since = checkpoint()
+    for line in ["play ann", "play", "12:99", "12:00", "best", "top", "quit"] {
+      expect send("ann", line) != ""
+    }
+
+    // The store's own notice, which comes with the first save, is the only line.
+    expect since.log_lines()
+      == ["journal: state wasn't in data, so a new empty one was created there"]
+    expect since.output() == ""
+  })
+}
+
 test "a visitor can ask for help, look up a player and leave" {
   with_server(() => {
     connect("ann")

@@ -2,10 +2,29 @@
 """Tries the built server over real sockets. PROGRAM is its path, and PORT is a free port."""
 import contextlib
 import os
+import re
 import socket
+import statistics
 import subprocess
+import time
+from concurrent.futures import ThreadPoolExecutor
 
 PORT = int(os.environ["PORT"])
+
+# A round's replies have to match these in full, which leaves no room for an orbital element.
+TIME = r"day (\d+) (\d\d):(\d\d):(\d\d)"
+PUZZLE = re.compile(
+    rf"A new satellite! Its last 10 rises were:\n +{TIME}\n"
+    rf"( +{TIME} +\d+h \d\dm \d\ds later\n){{9}}"
+    rf"The cutoff is {TIME}\. When does it next rise\? \(HH:MM\)\n"
+)
+VERDICT = re.compile(
+    rf"It rose on {TIME}, and you said {TIME}\.\n"
+    r"(Spot on:|You were) (?P<error>\d+) minutes? (off|early|late), "
+    r"for a score of (?P<score>\d+)\.\n"
+    r"(That's your best round yet!|That's number [2-5] among your best rounds\."
+    r"|That isn't among your best 5 rounds\.) Type 'play' for another satellite\.\n"
+)
 
 
 @contextlib.contextmanager
@@ -21,12 +40,92 @@ def running_server():
         server.kill()
 
 
-def converse(lines):
-    """Sends the lines on a new connection, and returns all that the server says."""
-    with socket.create_connection(("127.0.0.1", PORT), timeout=60) as client:
-        client.sendall("".join(f"{line}\n" for line in [*lines, "quit"]).encode())
-        return client.makefile().read()
+class Client(contextlib.AbstractContextManager):
+    def __init__(self):
+        self.socket = socket.create_connection(("127.0.0.1", PORT), timeout=60)
+        self.replies = self.socket.makefile()
+        assert self.read(2).startswith("Welcome")
+
+    def __exit__(self, *_):
+        self.replies.close()
+        self.socket.close()
+
+    def read(self, line_count):
+        return "".join(self.replies.readline() for _ in range(line_count))
+
+    def ask(self, line, line_count):
+        self.socket.sendall(f"{line}\n".encode())
+        return self.read(line_count)
+
+
+def times_in(reply):
+    return [
+        ((int(day) - 1) * 24 + int(hours)) * 3600 + int(minutes) * 60 + int(seconds)
+        for day, hours, minutes, seconds in re.findall(TIME, reply)
+    ]
+
+
+def play_round(client, name):
+    """Guesses that the usual gap will repeat, checks the replies, and returns the score."""
+    puzzle = client.ask(f"play {name}", 12)
+    assert PUZZLE.fullmatch(puzzle), puzzle
+    *sightings, cutoff = times = times_in(puzzle)
+    assert times == sorted(set(times)), puzzle
+
+    gap = statistics.median_low(b - a for a, b in zip(sightings, sightings[1:]))
+    guess = sightings[-1] + ((cutoff - sightings[-1]) // gap + 1) * gap
+    verdict = client.ask(time.strftime("%H:%M:%S", time.gmtime(guess)), 3)
+    fields = VERDICT.fullmatch(verdict)
+    assert fields, verdict
+    rise, said = times_in(verdict)
+    assert rise >= cutoff and said == guess, verdict
+
+    minutes, seconds = divmod(abs(rise - guess), 60)
+    assert int(fields["error"]) == minutes + (seconds >= 30), verdict
+    return int(fields["score"])
+
+
+def play_rounds(name):
+    with Client() as client:
+        return [play_round(client, name) for _ in range(20)]
+
+
+def check_leaders(scores_by_name):
+    totals = {name: sum(sorted(scores)[-5:]) for name, scores in scores_by_name.items()}
+    with Client() as client:
+        rows = [line.split() for line in client.ask("top", 11).splitlines()[1:]]
+    assert [int(total) for _, _, total in rows] == sorted(totals.values(), reverse=True)[:10]
+    assert all(totals[name] == int(total) for _, name, total in rows)
+
+
+def check_that_a_flood_of_rounds_holds_nobody_up():
+    rounds = 5_000
+    with Client() as greedy, Client() as polite, ThreadPoolExecutor() as pool:
+        flood = pool.submit(greedy.ask, "\n".join(["play greedy"] * rounds), 12 * rounds)
+        waits = []
+        began = time.monotonic()
+        while not flood.done():
+            asked = time.monotonic()
+            assert polite.ask("best nobody", 1) == "nobody has no rounds yet.\n"
+            waits.append(time.monotonic() - asked)
+        elapsed = time.monotonic() - began
+        assert flood.result().count("A new satellite!") == rounds
+    print(f"{rounds} rounds took {elapsed:.2f} s, and the longest wait was {max(waits):.3f} s")
+    assert max(waits) < elapsed / 4
 
 
 with running_server():
-    assert converse(["best ann"]).endswith("ann has no rounds yet.\nClear skies!\n")
+    names = [f"player-{number}" for number in range(100)]
+    with ThreadPoolExecutor(len(names)) as players:
+        results = dict(zip(names, players.map(play_rounds, names)))
+    check_leaders(results)
+
+    # A blind guess scores under 100, so this shows that studying the rhythm pays.
+    typical = statistics.median(score for scores in results.values() for score in scores)
+    print(f"following the rhythm typically scores {typical}")
+    assert typical > 300
+
+    check_that_a_flood_of_rounds_holds_nobody_up()
+
+with running_server():
+    check_leaders(results)
