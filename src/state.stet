@@ -32,7 +32,8 @@ pub State is saved_state.Stored {
       (some(earlier), some(later)) => later.is_at_least_as_good_as(earlier)
     })
 
-    tx.guard_rule("a player's best rounds never get worse", only_improves)
+    kept_only_improves = tx.keeps_rule("a player's best rounds never get worse", only_improves)
+    proved require kept_only_improves
   }
 }
 
