@@ -3,6 +3,7 @@
 ## Open questions
 - **Should a name belong to one person?** The spec has no sign-in, so anyone can play under any name. That can only improve the name's best rounds, and never removes a better one.
 - **May the true rise be shown once the guess is in?** It is, since a time isn't one of the elements. Someone who fits an orbit to the times can estimate the elements, as they could from the sightings alone.
+- **Should luck be limited?** A player may skip rounds, and play as many as they like, so a script that guesses blindly will reach the top in time. The spec sets no limit, so there's none.
 
 ## Rules that must always hold
 1. Nobody is ever shown a satellite's period, phase or inclination, or the observer's latitude, in a reply or in the log.
@@ -12,3 +13,13 @@
 5. The puzzle is honest: the sightings are the satellite's last rises, with none left out, and I'm scored against its very next one.
 6. I get one guess at a round, and nobody sees the answer before guessing.
 7. Once I'm told that a round is among my best, only a better round of mine can push it out.
+
+## Other rules
+- An orbit is a circle around a planet with the Earth's size, mass and spin. Its period is 95 to 180 minutes, and its inclination 25° to 100°. The observer's latitude, north or south, is at most the inclination, and at most 65°.
+- A rise is the first whole second at which the satellite is above a flat horizon, by day or night. A rise right at the cutoff is the answer.
+- The cutoff is a whole minute on one of days 8 to 365. A guess may be on any day from 1 to 9999, even before the cutoff, and may start with the word `guess`.
+- A mistyped time isn't a guess. Starting another round or disconnecting drops the open round, with no score and no answer shown.
+- A name has 1 to 20 letters (a to z), digits, `-` or `_`. Case is ignored in names and commands.
+- Between equal rounds, the earlier stays ahead. Between equal totals, so does the player whose best rounds last changed earlier. Dates are in UTC.
+- The table holds 100,000 players, and one address may add 500 names a day, counted since the server started. Past either limit, or if the disk fails, a round is still scored, and the player is told that it wasn't saved, or may not have been.
+- A connection is closed after 30 minutes of silence, a line of over 1,024 bytes, or an unknown command before its first valid one. Blank lines are ignored.
