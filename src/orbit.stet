@@ -19,27 +19,41 @@ sealed Hidden
 
 pub type Satellite { elements: Hidden<Elements> }
 
+type Fraction = F64 where 0.0 <= it <= 1.0
+
 pub fn random_satellite() -> Satellite uses Random {
-  place_in_ranges(random_fraction(), random_fraction(), random_fraction(), random_fraction())
+  elements =
+    place_in_ranges(random_fraction(), random_fraction(), random_fraction(), random_fraction())
+  Satellite { elements: Hidden(elements) }
 }
 
 fn random_fraction() -> F64 {
+  claim 0.0 <= result <= 1.0
+
   steps = 1 << 40
   F64(Random.below(steps)) / F64(steps)
 }
 
 // Each argument goes from 0 to 1 across its element's range. The ranges make sure that the
 // satellite rises every day: the observer is never farther from the equator than it flies.
-fn place_in_ranges(period: F64, phase: F64, inclination: F64, latitude: F64) -> Satellite {
+fn place_in_ranges(
+  period: Fraction,
+  phase: Fraction,
+  inclination: Fraction,
+  latitude: Fraction,
+) -> Elements {
+  claim 95.0 * 60.0 <= result.period <= 180.0 * 60.0
+  claim 25.0.to_radians() <= result.inclination <= 100.0.to_radians()
+  claim result.latitude.abs() <= result.inclination
+  claim result.latitude.abs() <= 65.0.to_radians()
+
   tilt = (25.0 + 75.0 * inclination).to_radians()
   farthest_latitude = min(tilt, 65.0.to_radians())
-  Satellite {
-    elements: Hidden(Elements {
-      period: 60.0 * (95.0 + 85.0 * period),
-      phase: tau * phase,
-      inclination: tilt,
-      latitude: farthest_latitude * (2.0 * latitude - 1.0),
-    }),
+  Elements {
+    period: 60.0 * (95.0 + 85.0 * period),
+    phase: tau * phase,
+    inclination: tilt,
+    latitude: farthest_latitude * (2.0 * latitude - 1.0),
   }
 }
 

@@ -3,8 +3,11 @@ import ./clock { seconds_per_day }
 type Percent = Int where 0 <= it <= 100
 
 fn satellite_at(period: Percent, phase: Percent, tilt: Percent, latitude: Percent) -> Satellite {
-  place_in_ranges(F64(period) / 100.0, F64(phase) / 100.0, F64(tilt) / 100.0, F64(latitude) / 100.0)
+  elements = place_in_ranges(share(period), share(phase), share(tilt), share(latitude))
+  Satellite { elements: Hidden(elements) }
 }
+
+fn share(percent: Percent) -> Fraction { F64(percent) / 100.0 }
 
 // A plain model, by spherical trigonometry. The satellite is in view when the point under it is
 // close enough to the observer.
@@ -70,5 +73,25 @@ test "every satellite rises at least twice a day, even at the ends of the ranges
   satellite = satellite_at(each(0, 100), each(0, 37), each(0, 53, 87, 100), each(0, 50, 100))
   for day in 0..30 {
     expect satellite.rises_between(day * seconds_per_day, (day + 1) * seconds_per_day).size >= 2
+  }
+}
+
+// Returns how far each element is across the range that NOTES.md gives it, from 0 to 1.
+fn shares_of_ranges(satellite: Satellite) -> List<F64> {
+  Elements { period, phase, inclination, latitude } = reveal satellite.elements
+  farthest_latitude = min(inclination.to_degrees(), 65.0)
+  [
+    (period / 60.0 - 95.0) / (180.0 - 95.0),
+    phase.to_degrees() / 360.0,
+    (inclination.to_degrees() - 25.0) / (100.0 - 25.0),
+    (latitude.to_degrees() + farthest_latitude) / (2.0 * farthest_latitude),
+  ]
+}
+
+test "each element can be anywhere in its range, right up to the ends" {
+  wanted: [Percent; 4] = [each(0, 30, 100), each(0, 30, 100), each(0, 30, 100), each(0, 30, 100)]
+  satellite = satellite_at(wanted[0], wanted[1], wanted[2], wanted[3])
+  for index, found in shares_of_ranges(satellite) {
+    expect (found - share(wanted[index])).abs() < 1e-9
   }
 }
