@@ -95,3 +95,20 @@ test "each element can be anywhere in its range, right up to the ends" {
     expect (found - share(wanted[index])).abs() < 1e-9
   }
 }
+
+// An element that's fixed, or that follows from another, is no secret.
+test "each element is drawn anew, evenly, and apart from the others" {
+  drawn = List.filled_by(8_100, _ => shares_of_ranges(random_satellite()))
+  for element in 0..4 {
+    expect Set.of(drawn.map(shares => shares[element].bits())).size == drawn.size
+  }
+
+  // Cutting each range in three gives 81 kinds of satellite, so there should be about 100 of each.
+  var counts = Map<List<Int>, Int>()
+  for shares in drawn {
+    counts.increment(shares.map(it => (3.0 * it).to_int_clamped(0, 2)))
+  }
+
+  expect counts.size == 81
+  for _, count in counts { expect 50 < count < 160 }
+}

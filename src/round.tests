@@ -34,3 +34,12 @@ test "there's a round at each end of the calendar" {
   cutoff: Cutoff = each(search_span, latest_cutoff)
   expect round_for(orbit.random_satellite(), cutoff).puzzle.cutoff == cutoff
 }
+
+test "cutoffs are whole minutes, spread over days 8 to 365 and over the hours of the day" {
+  cutoffs = List.filled_by(300, _ => random_round().puzzle.cutoff)
+  days = cutoffs.map(cutoff => cutoff / seconds_per_day + 1)
+  expect cutoffs.all(cutoff => cutoff % 60 == 0)
+  expect days.min() is some(8..=25) and days.max() is some(348..=365)
+  expect Set.of(days).size > 150
+  expect Set.of(cutoffs.map(cutoff => cutoff / 3_600 % 24)).size == 24
+}
