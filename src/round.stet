@@ -24,29 +24,53 @@ pub unique type Round { pub readonly puzzle: Puzzle, next_rise: SkyTime }
 
 pub data Verdict { guess: SkyTime, rise: SkyTime, minutes_off: Size }
 
-// The cutoff is drawn without looking at the satellite, so it's no hint about the next rise.
+// The sightings and the answer are all among these rises, and no rise between them is left out.
+spec fn Round.is_honest_about(self, rises: [SkyTime]) -> Bool {
+  rises.has(@next_rise)
+    and every sighting in @puzzle.sightings { rises.has(sighting) }
+    and every rise in rises {
+      if @puzzle.sightings[0] <= rise < @next_rise { @puzzle.sightings.has(rise) }
+    }
+}
+
 pub fn random_round() -> Round uses Random {
-  cutoff = search_span + 60 * Random.below((latest_cutoff - search_span) / 60)
+  // The round is about a satellite that was drawn just for it.
+  claim any orbit.random_satellite() returned satellite {
+    result.is_honest_about(rises_around(satellite, result.puzzle.cutoff))
+  }
+
+  // The cutoff is drawn without looking at the satellite, so it's no hint about the next rise.
+  claim any random_cutoff() returned cutoff { result.puzzle.cutoff == cutoff }
+
+  cutoff = random_cutoff()
   round_for(orbit.random_satellite(), cutoff)
 }
 
+fn random_cutoff() -> Cutoff {
+  claim result % 60 == 0 and 8 <= result / seconds_per_day + 1 <= 365
+
+  search_span + 60 * Random.below((latest_cutoff - search_span) / 60)
+}
+
 fn round_for(satellite: Satellite, cutoff: Cutoff) -> Round {
-  rises = satellite.rises_between(cutoff - search_span, cutoff + search_span)
+  claim result.puzzle.cutoff == cutoff and result.is_honest_about(rises_around(satellite, cutoff))
+
+  rises = rises_around(satellite, cutoff)
   split_at_cutoff(rises, cutoff) else panic("every satellite rises at least twice a day")
+}
+
+fn rises_around(satellite: Satellite, cutoff: Cutoff) -> List<SkyTime> {
+  claim result == satellite.rises_between(cutoff - search_span, cutoff + search_span)
+
+  satellite.rises_between(cutoff - search_span, cutoff + search_span)
 }
 
 // Returns none if there are too few rises on either side of the cutoff.
 fn split_at_cutoff(rises: [SkyTime], cutoff: Cutoff) -> Round? {
   proved require every i in 1..rises.size { rises[i - 1] < rises[i] }
 
-  // The sightings and the answer are real rises, and no rise between them is left out.
   claim if result is some(round) {
-    rises.has(round.next_rise)
-      and round.puzzle.cutoff == cutoff
-      and every sighting in round.puzzle.sightings { rises.has(sighting) }
-      and every rise in rises {
-        if round.puzzle.sightings[0] <= rise < round.next_rise { round.puzzle.sightings.has(rise) }
-      }
+    round.puzzle.cutoff == cutoff and round.is_honest_about(rises)
   }
 
   next = try rises.find_where(rise => rise >= cutoff)
