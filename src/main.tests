@@ -74,6 +74,19 @@ test "a round takes one guess, and a mistyped one doesn't count" {
   })
 }
 
+test "a guess is judged against the puzzle that was shown last, and saved under its name" {
+  with_server(() => {
+    connect("client")
+    for line in ["play ann", "play", "play ann"] { _ = send("client", line) }
+    cutoff = times_in(send("client", "play bo"))[10]
+
+    verdict = send("client", clock.show(cutoff - 3_600))
+    expect cutoff <= times_in(verdict)[0] < cutoff + 86_400
+    expect best_errors("client", "bo") == numbers_before("minutes", verdict)
+    expect best_errors("client", "ann") == []
+  })
+}
+
 test "a guess without a day is the first such time from the cutoff on" {
   with_server(() => {
     connect("ann")

@@ -12,11 +12,21 @@ const new_names = rate.Rate { name: "new names", n: 500, per: 24h }
 
 // `source` stands for the client's address.
 pub type Session { source: u64, name: Name? = none, open_round: Round? = none }
+  claim if @open_round is not none { @name is not none }
 
 pub fn Session.new(source: u64) -> Session { Session { source } }
 
 // Starts a round, and drops any that's still open.
 pub fn Session.play(edit self, new_name: Name?) -> Text {
+  claim @name == (new_name else old @name)
+
+  // The round that's left open is a new one, and it's the one that the player is shown.
+  claim match @open_round {
+    some(open) => result == replies.puzzle(open.puzzle)
+      and any round.random_round() returned drawn { identical(open, drawn) }
+    none => result == replies.no_name and @name is none
+  }
+
   if new_name is some(name) { @name = name }
   if @name is none { return replies.no_name }
 
