@@ -87,9 +87,13 @@ pub fn Puzzle.next_time_at(self, time: TimeOfDay) -> SkyTime {
   @cutoff + (time - @cutoff).floor_mod(seconds_per_day)
 }
 
+// What a guess deserves. Only claims can ask this without using the round up.
+pub spec fn Round.verdict_on(self, guess: SkyTime) -> Verdict {
+  Verdict { guess, rise: @next_rise, minutes_off: scoring.minutes_off(guess, @next_rise) }
+}
+
 pub fn Round.judge(take self, guess: SkyTime) -> Verdict {
-  claim result.guess == guess and result.rise == old @next_rise
-  claim result.minutes_off == scoring.minutes_off(result.guess, result.rise)
+  claim result == (old self).verdict_on(guess)
 
   Verdict { guess, rise: @next_rise, minutes_off: scoring.minutes_off(guess, @next_rise) }
 }

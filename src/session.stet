@@ -4,7 +4,7 @@ import server/rules
 import ./player { Name, PlayedRound }
 import ./protocol { Guess }
 import ./replies
-import ./round { Round }
+import ./round { Round, Verdict }
 import ./state { database }
 
 // The table never drops a player, so without this one client could fill it in minutes.
@@ -36,9 +36,32 @@ pub fn Session.play(edit self, new_name: Name?) -> Text {
   reply
 }
 
+spec fn due_verdict(open: Round, guess: Guess) -> Verdict {
+  match guess {
+    :exact(time) => open.verdict_on(time)
+    :after_cutoff(time_of_day) => open.verdict_on(open.puzzle.next_time_at(time_of_day))
+  }
+}
+
 pub fn Session.guess(edit self, guess: Guess) -> Text {
   // A guess always ends the round.
-  claim @open_round is none
+  claim @open_round is none and @name == old @name
+
+  // The player is shown the open round's own verdict, and then what became of saving it.
+  claim match old @open_round {
+    some(open) => any Session.save_round() returned outcome {
+      result == "{replies.verdict(due_verdict(open, guess))}\n{outcome} {replies.play_again}"
+    }
+    none => result == replies.no_round
+  }
+
+  // All that's saved is that verdict's error, once, and under the player's own name.
+  claim Session.save_round.calls.size <= 1
+  claim before Session.save_round(_, name, minutes_off) {
+    old @open_round is some(open)
+      and minutes_off == due_verdict(open, guess).minutes_off
+      and old @name == name
+  }
 
   finished = @open_round.take() else return replies.no_round
   name = @name else panic("a round only starts once the player has a name")
