@@ -1,11 +1,12 @@
 // One player's visit: who they are, and the round that they're playing.
 import server/rate
 import server/rules
+import server/saved_state
 import ./player { Name, PlayedRound }
 import ./protocol { Guess }
 import ./replies
 import ./round { Round, Verdict }
-import ./state { database }
+import ./state { Recorded, State, database }
 
 // The table never drops a player, so without this one client could fill it in minutes.
 const new_names = rate.Rate { name: "new names", n: 500, per: 24h }
@@ -76,6 +77,19 @@ pub fn Session.guess(edit self, guess: Guess) -> Text {
 
 // Waits until the round is on disk, and returns what to tell the player about it.
 fn Session.save_round(self, name: Name, minutes_off: Size) -> Text {
+  claim before State.record(_, recorded_name, played) {
+    recorded_name == name and played.minutes_off == minutes_off
+  }
+
+  // The player only hears that a round was kept once the store has saved it. The store is always
+  // asked, unless the address has added too many names.
+  claim (result == replies.too_many_names and rate.spend returned false)
+    or any saved_state.Database<State>.change<Recorded>() returned outcome {
+      result == replies.recorded(outcome) and State.record returned outcome
+    }
+    or (saved_state.Database.change failed _
+      and (result == replies.not_saved or result == replies.maybe_saved))
+
   is_new = not database.state().has_player(name)
   if is_new and not rate.spend(new_names, "{@source}", 1) { return replies.too_many_names }
 

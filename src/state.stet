@@ -1,7 +1,7 @@
 // The saved data, which is the table of each player's best rounds.
 import server/saved_state
 import server/store
-import ./player { Name, PlayedRound, Player }
+import ./player { Name, PlayedRound, Player, rounds_kept }
 
 const max_players = 100_000
 const leaders_shown = 10
@@ -41,6 +41,22 @@ pub State is saved_state.Stored {
 pub type Recorded = kept(place: Size) | not_among_best | table_full
 
 pub fn State.record(edit self, name: Name, played: PlayedRound) -> Recorded {
+  // Each outcome is true, so a round is only turned away for the reason that it gives.
+  claim match result {
+    :kept(place) => @players.row(name) is some(holder) and holder.best.get(place) == played
+    :not_among_best => @players.row(name) is some(holder)
+      and holder.best.size == rounds_kept
+      and holder.best.all(kept => kept.minutes_off <= played.minutes_off)
+    :table_full => @players.row(name) is none and @players.size() >= max_players
+  }
+
+  // Nobody else's rounds change, and nor do this player's unless the round is kept.
+  claim if result is :kept(_) {
+    @players.differs_only_at(old @players, name)
+  } else {
+    identical(self, old self)
+  }
+
   if @players.size() >= max_players and not @players.has(name) { return :table_full }
 
   var holder = @players.get(name) else Player.new()
