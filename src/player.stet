@@ -45,6 +45,7 @@ pub fn Player.record(edit self, played: PlayedRound) -> Size? {
 
   // Playing never costs a player anything, and a round only makes way for a better one.
   claim @is_at_least_as_good_as(old self)
+  claim @has_kept_or_beaten(old self)
   claim every kept in old @best { @best.has(kept) or played.minutes_off < kept.minutes_off }
 
   place = try @place_for(played.minutes_off)
@@ -61,4 +62,19 @@ pub fn Player.last_improved(self) -> Moment? { @best.map(played => played.at).ma
 pub fn Player.is_at_least_as_good_as(self, other: Player) -> Bool {
   @best.size >= other.best.size
     and every i in 0..other.best.size { @best[i].minutes_off <= other.best[i].minutes_off }
+}
+
+// Returns whether each of the earlier best rounds is still here, unless more rounds beat it now
+// and there's no room left for it.
+pub fn Player.has_kept_or_beaten(self, earlier: Player) -> Bool {
+  earlier.best.all(kept => {
+    is_beaten = @best.size == rounds_kept
+      and @best.all(other => other.minutes_off <= kept.minutes_off)
+      and @count_better_than(kept) > earlier.count_better_than(kept)
+    @best.has(kept) or is_beaten
+  })
+}
+
+fn Player.count_better_than(self, played: PlayedRound) -> Size {
+  @best.count(other => other.minutes_off < played.minutes_off)
 }

@@ -34,6 +34,17 @@ pub State is saved_state.Stored {
 
     kept_only_improves = tx.keeps_rule("a player's best rounds never get worse", only_improves)
     proved require kept_only_improves
+
+    only_better_pushes_out = after.players.all_changes(before.players, (_, was, now) => {
+      match (was, now) {
+        (some(earlier), some(later)) => later.has_kept_or_beaten(earlier)
+        (_, _) => true
+      }
+    })
+
+    kept_only_better_pushes_out =
+      tx.keeps_rule("only a better round pushes one out", only_better_pushes_out)
+    proved require kept_only_better_pushes_out
   }
 }
 

@@ -21,6 +21,19 @@ test "no change may remove a best round or make it worse" {
   })
 }
 
+test "a round may only be pushed out by better ones, and not while there's room for it" {
+  errors: List<Size> = each([4], [4, 4, 4, 4], [5, 5, 5, 5, 5], [4, 4, 4, 4, 6])
+  expect not is_allowed(state => replace_rounds_of_ann(edit state, errors))
+  expect is_allowed(state => replace_rounds_of_ann(edit state, [4, 4, 4, 4, 4]))
+}
+
+fn replace_rounds_of_ann(edit state: State, errors: [Size]) {
+  state.players.remove("ann")
+  for minutes_off in errors {
+    _ = state.record("ann", PlayedRound { minutes_off, at: Moment.from_seconds(60) })
+  }
+}
+
 test "a full table turns away new names, and still serves the players in it" {
   set_time_limit(120s)
   var state = State {}
