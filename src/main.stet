@@ -7,8 +7,17 @@ import system
 import tasks
 import server/listener
 import server/saved_state
+import ./orbit
+import ./round { Round }
+import ./session { Session }
 import ./state { database }
 import ./talk
+
+// A satellite only exists while its round is being made, by code that can't send or log anything.
+claim never uses orbit.random_satellite except [round.random_round]
+
+// Only a guess can get at a round's answer.
+claim never uses Round.judge except [Session.guess]
 
 data Options is cli.Cli {
   listen: net.Address,  // where players connect

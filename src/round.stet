@@ -1,4 +1,6 @@
 // One round: the puzzle that the player sees, and the answer that they don't.
+part secrecy
+
 must only panic explicitly
 
 import ./clock { SkyTime, TimeOfDay, seconds_per_day }
@@ -40,7 +42,12 @@ pub fn random_round() -> Round uses Random {
   }
 
   // The cutoff is drawn without looking at the satellite, so it's no hint about the next rise.
-  claim any random_cutoff() returned cutoff { result.puzzle.cutoff == cutoff }
+  // Nothing is added to what round_for makes, which is what secrecy.stet is about.
+  claim any random_cutoff() returned cutoff {
+    any orbit.random_satellite() returned satellite {
+      identical(result, round_for(satellite, cutoff))
+    }
+  }
 
   cutoff = random_cutoff()
   round_for(orbit.random_satellite(), cutoff)
