@@ -5,7 +5,7 @@ import server/saved_state
 import ./player { Name, PlayedRound }
 import ./protocol { Guess }
 import ./replies
-import ./round { Round, Verdict }
+import ./round { Puzzle, Round, Verdict }
 import ./state { Recorded, State, database }
 
 // The table never drops a player, so without this one client could fill it in minutes.
@@ -16,6 +16,8 @@ pub type Session { source: u64, name: Name? = none, open_round: Round? = none }
   claim if @open_round is not none { @name is not none }
 
 pub fn Session.new(source: u64) -> Session { Session { source } }
+
+pub spec fn Session.open_puzzle(self) -> Puzzle? { @open_round?.puzzle }
 
 // Starts a round, and drops any that's still open.
 pub fn Session.play(edit self, new_name: Name?) -> Text {
@@ -105,6 +107,14 @@ fn Session.save_round(self, name: Name, minutes_off: Size) -> Text {
 }
 
 pub fn Session.best_rounds(self, asked_for: Name?) -> Text {
+  // The reply comes from the table alone, so it says nothing about an open round.
+  claim match asked_for else @name {
+    some(name) => any State.best_rounds(_, looked_up) returned rounds {
+      looked_up == name and result == replies.best_rounds(name, rounds)
+    }
+    none => result == replies.no_name
+  }
+
   name = asked_for else @name else return replies.no_name
   replies.best_rounds(name, database.state().best_rounds(name))
 }

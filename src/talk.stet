@@ -15,9 +15,43 @@ pub const options: listener.Options = listener.Options {
 }
 
 pub fn handle_connection(edit connection: listener.Connection) {
+  // What's judged is the guess that was just typed, against the puzzle that was last sent.
+  claim before Session.guess(visit, guess) {
+    last protocol.parse returned :guess(typed) and guess == typed and has_sent_puzzle_of(visit)
+  }
+
+  // Nothing is sent but fixed words, and the replies that commands made.
+  claim before listener.Connection.send(_, bytes) {
+    is_line(bytes, replies.welcome)
+      or is_line(bytes, replies.help)
+      or is_line(bytes, replies.farewell)
+      or is_line(bytes, replies.stranger)
+      or (last replies.mistake returned reply and is_line(bytes, reply))
+      or (last replies.leaders returned reply and is_line(bytes, reply))
+      or (last Session.play returned reply and is_line(bytes, reply))
+      or (last Session.guess returned reply and is_line(bytes, reply))
+      or (last Session.best_rounds returned reply and is_line(bytes, reply))
+  }
+
+  claim never uses network except [
+    listener.Connection.send,
+    listener.Connection.read_line,
+    listener.Connection.source,
+  ]
+
+  // It only logs when a finished round can't be saved, apart from the listener's own notices.
+  claim never uses Log except [
+    Session.save_round,
+    listener.Connection.send,
+    listener.Connection.read_line,
+  ]
+  claim never uses Stdout
+
   connection.send("{replies.welcome}\n")
   var visit = Session.new(connection.source()), has_sent_command = false
   loop {
+    invariant has_sent_puzzle_of(visit)
+
     connection.mark_idle()  // A shutdown doesn't wait for a connection that is between requests.
     line = connection.read_line(max_line_size)
     command = protocol.parse(line) catch mistake {
@@ -45,6 +79,18 @@ pub fn handle_connection(edit connection: listener.Connection) {
     connection.send("{reply}\n")
   }
 }
+
+spec fn has_sent_puzzle_of(visit: Session) -> Bool {
+  if visit.open_puzzle() is some(puzzle) {
+    last Session.play returned reply
+      and reply == replies.puzzle(puzzle)
+      and any listener.Connection.send(_, bytes) returned _ { is_line(bytes, reply) }
+  } else {
+    true
+  }
+}
+
+spec fn is_line(bytes: [u8], text: Str) -> Bool { bytes == text.bytes + ['\n'] }
 
 // The listener calls this whenever a connection ends, unless handle_connection returned normally.
 pub fn send_goodbye(socket: net.Conn, reason: listener.EndReason) {
