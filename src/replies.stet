@@ -39,8 +39,13 @@ pub fn mistake(kind: Mistake) -> Text {
 }
 
 pub fn puzzle(puzzle: Puzzle) -> Text {
+  claim every sighting in puzzle.sightings { result.contains(clock.show(sighting)) }
+  claim result.contains("The cutoff is {clock.show(puzzle.cutoff)}.")
+
   var reply = "A new satellite! Its last {puzzle.sightings.size} rises were:"
   for index, sighting in puzzle.sightings {
+    invariant every i in 0..index { reply.contains(clock.show(puzzle.sightings[i])) }
+
     reply.add("\n  {clock.show(sighting).pad_start(16)}")
     if index > 0 {
       gap = clock.show_gap(sighting - puzzle.sightings[index - 1])
@@ -52,6 +57,15 @@ pub fn puzzle(puzzle: Puzzle) -> Text {
 }
 
 pub fn verdict(verdict: Verdict) -> Text {
+  // The words give the verdict's own rise, guess, error and score.
+  claim result.starts_with(
+    "It rose on {clock.show(verdict.rise)}, and you said {clock.show(verdict.guess)}.\n"
+  )
+  claim result.ends_with(
+    " {verdict.minutes_off} {unit_and_side(verdict)}, "
+      + "for a score of {scoring.score(verdict.minutes_off)}."
+  )
+
   Verdict { guess, rise, minutes_off } = verdict
   direction = if guess < rise { "early" } else { "late" }
   error: Text = match minutes_off {
@@ -62,6 +76,16 @@ pub fn verdict(verdict: Verdict) -> Text {
 
   "It rose on {clock.show(rise)}, and you said {clock.show(guess)}.\n"
     + "{error}, for a score of {scoring.score(minutes_off)}."
+}
+
+spec fn unit_and_side(verdict: Verdict) -> Str {
+  match (verdict.minutes_off, verdict.guess < verdict.rise) {
+    (0, _) => "minutes off"
+    (1, true) => "minute early"
+    (1, false) => "minute late"
+    (_, true) => "minutes early"
+    (_, false) => "minutes late"
+  }
 }
 
 pub fn recorded(outcome: Recorded) -> Text {

@@ -1,3 +1,18 @@
+import ./round
+
+test "a puzzle lists just its sightings, in order, each with the gap since the one before" {
+  for _ in 0..20 {
+    drawn = round.random_round()
+    sightings = drawn.puzzle.sightings
+    lines = puzzle(drawn.puzzle).lines().map(line => line.words().list().join(" "))
+    expect lines.size == 12 and lines[1] == clock.show(sightings[0])
+    for index in 1..10 {
+      gap = clock.show_gap(sightings[index] - sightings[index - 1])
+      expect lines[index + 1] == "{clock.show(sightings[index])} {gap} later"
+    }
+  }
+}
+
 test "a verdict says which way the guess was off" {
   expect verdict(Verdict { guess: 3_000, rise: 3_600, minutes_off: 10 }) == """
     It rose on day 1 01:00:00, and you said day 1 00:50:00.
