@@ -37,18 +37,40 @@ Then connect with any line client, such as `nc 127.0.0.1 7000`. A round goes lik
 The score is 10,000 / (10 + minutes off), rounded down. So it's 1,000 if you're spot on, and 500 if you're ten minutes off.
 
 ## What's proved
+**Secrets**
+- A round keeps nothing of its satellite but the sightings and the answer, and the puzzle that you read depends on the satellite only through the sightings (src/secrecy.stet).
+- While a connection is open, it's sent nothing but fixed words, and the replies that were made for `play`, a guess, `best`, `top` or a mistake. The reply to `best` comes from the table alone, and not from the open round.
+- These proofs say nothing of how long a reply takes, or of a panic's message, which is logged.
+
+**The puzzle**
+- Each round is about a satellite that was drawn for it. The code that picks the period, inclination and latitude stays within the ranges in NOTES.md, and the cutoff is a whole minute on one of days 8 to 365. That the draws vary is only tested.
+- Every round has ten sightings, strictly increasing and all before the cutoff, and its answer is never before the cutoff.
+- The sightings and the answer are among the rises that were found for that satellite, and none between the first sighting and the answer is left out. Finding them is only tested.
+- The reply to `play` has each sighting and the cutoff in it. Their order there, the gaps between them, and how a time is written are only tested.
+
+**The guess**
+- The guess that was read from your line is judged against the puzzle that your connection was last sent, and it ends the round. Reading the line is only tested.
 - The error is the distance from the round's answer in whole minutes, with a half rounded up, and is the same early or late.
 - A score never rises as the error grows, and is never negative. Only an error of 0 scores 1,000.
-- Every round has ten sightings, strictly increasing and all before the cutoff, and its answer is never before the cutoff.
-- Of the rises that were found, none between the first sighting and the answer is left out. Finding them is only tested.
-- A guess ends the round.
-- A player's best rounds are in order, one only makes way for a better one, and no saved change makes them worse. That assumes that the library's store works.
+- The reply to a guess gives that round's answer, your guess, its error and its score.
 
-The compiler also enforces that only src/orbit.stet can look at the elements, which are sealed, and that a round's answer is private until a guess uses the round up.
+**Best rounds** (these assume that the library's store works)
+- All that a guess saves is its own error and the date, once, under the name that you played as. Nobody else's rounds change.
+- You're only told that a round is among your best once the store has saved it in that place, and only told that it isn't if you have five that are as good.
+- A player's best rounds are in order. No saved change makes them worse, or removes one unless better rounds leave no room for it. The store also checks those two rules at each change.
+
+The compiler also enforces that:
+- Only src/orbit.stet can look at the elements, which are sealed, and a satellite is only drawn by code that can't send or log anything.
+- A round's answer is private to its module, and only a guess can have the round judged, which uses it up.
+- Playing logs nothing, apart from the listener's notices and whatever is logged while a finished round is being saved.
+
+## What's checked as it runs
+That a satellite rises often enough for a round. A failure would end just that connection, and the proofs are about the rounds that do get made. It's also tested at the ends of the ranges.
 
 ## What's only tested
 - The rise times, against a separate model that watches the sky each second.
-- That every satellite rises often enough for a round. That's also checked each time a round is made, and a failure would end just that connection.
-- That src/orbit.stet gives out nothing but times: a round's replies have to match fixed patterns, and the log stays silent.
-- Reading commands, wording replies, ranking the leaders, and the limits on names.
+- That each element is drawn anew, evenly over its whole range and apart from the others, and that cutoffs are spread over the year.
+- That each command gets its reply, by comparing two connections with a plain model of the game. The built server's replies also have to match fixed patterns.
+- Reading commands, writing times, the score's exact formula, the goodbye messages, and listing the best rounds and the leaders.
+- The limits on names, though only from one address.
 - That a confirmed round survives crashes, power failures and disk faults, and that rounds which end at once are all counted.
