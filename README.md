@@ -39,7 +39,7 @@ The score is 10,000 / (10 + minutes off), rounded down. So it's 1,000 if you're 
 ## What's proved
 **Secrets**
 - A round keeps nothing of its satellite but the sightings and the answer, and the puzzle that you read depends on the satellite only through the sightings (src/secrecy.stet).
-- While a connection is open, it's sent nothing but fixed words, and the replies that were made for `play`, a guess, `best`, `top` or a mistake. The reply to `best` comes from the table alone, and not from the open round.
+- Apart from the goodbye when it's cut off, a connection is sent nothing but fixed words, and the replies that were made for `play`, a guess, `best`, `top` or a mistake. The reply to `best` comes from the table alone, and not from the open round.
 - These proofs say nothing of how long a reply takes, or of a panic's message, which is logged.
 
 **The puzzle**
@@ -56,7 +56,7 @@ The score is 10,000 / (10 + minutes off), rounded down. So it's 1,000 if you're 
 
 **Best rounds** (these assume that the library's store works)
 - All that a guess saves is its own error and the date, once, under the name that you played as. Nobody else's rounds change.
-- You're only told that a round is among your best once the store has saved it in that place, and only told that it isn't if you have five that are as good.
+- You're only told that a round is among your best once the store has saved it in that place, and only told that it isn't if you have five that are as good. The wording of those messages is only tested.
 - A player's best rounds are in order. No saved change makes them worse, or removes one unless better rounds leave no room for it. The store also checks those two rules at each change.
 
 The compiler also enforces that:

@@ -67,6 +67,7 @@ fn round_for(satellite: Satellite, cutoff: Cutoff) -> Round {
 }
 
 fn rises_around(satellite: Satellite, cutoff: Cutoff) -> List<SkyTime> {
+  // The claims above call this too, so they wouldn't notice if it left a rise out.
   claim result == satellite.rises_between(cutoff - search_span, cutoff + search_span)
 
   satellite.rises_between(cutoff - search_span, cutoff + search_span)

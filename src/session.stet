@@ -79,6 +79,7 @@ pub fn Session.guess(edit self, guess: Guess) -> Text {
 
 // Waits until the round is on disk, and returns what to tell the player about it.
 fn Session.save_round(self, name: Name, minutes_off: Size) -> Text {
+  claim saved_state.Database.change.calls.size <= 1
   claim before State.record(_, recorded_name, played) {
     recorded_name == name and played.minutes_off == minutes_off
   }
@@ -95,10 +96,11 @@ fn Session.save_round(self, name: Name, minutes_off: Size) -> Text {
   is_new = not database.state().has_player(name)
   if is_new and not rate.spend(new_names, "{@source}", 1) { return replies.too_many_names }
 
-  outcome = database.change(rules.no_caller(), (state, tx) => state.record(name, PlayedRound {
-    minutes_off,
-    at: tx.now,
-  })) catch e {
+  outcome = database.change(rules.no_caller(), (state, tx) => {
+    claim State.record.calls.size == 1
+
+    state.record(name, PlayedRound { minutes_off, at: tx.now })
+  }) catch e {
     Log.line("can't save a round: {e}")
     return if e.had_no_effect() { replies.not_saved } else { replies.maybe_saved }
   }

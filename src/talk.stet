@@ -1,6 +1,7 @@
 // Handles one connection: it reads each line, runs it, and sends the reply.
 import net
 import server/listener
+import server/saved_state
 import ./protocol
 import ./replies
 import ./session { Session }
@@ -46,6 +47,9 @@ pub fn handle_connection(edit connection: listener.Connection) {
     listener.Connection.read_line,
   ]
   claim never uses Stdout
+
+  // Finishing a round is the only way to change the table.
+  claim never uses saved_state.Database.change except [Session.save_round]
 
   connection.send("{replies.welcome}\n")
   var visit = Session.new(connection.source()), has_sent_command = false
