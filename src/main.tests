@@ -269,6 +269,49 @@ test "one address can add 500 names in a day, and its old names can still play" 
   })
 }
 
+// Plays a first round under each of `count` names, and returns how many of them were saved.
+fn try_new_names(connection: Str, count: Size) -> Size {
+  verdicts = List.filled_by(count, number => send(connection, "play p{number}\n12:00"))
+  verdicts.count(verdict => verdict.contains("your best round yet"))
+}
+
+test "a name that couldn't be saved isn't one of an address's 500" {
+  set_time_limit(120s)
+  with_server(() => {
+    connect("school")
+    set_disk_fault(:full)
+    expect try_new_names("school", 3) == 0
+
+    set_disk_fault(:ok)
+    expect try_new_names("school", 501) == 500
+  })
+}
+
+// Opens a round under each name, on a connection of its own. All the guesses then arrive before the
+// first is saved. Returns their verdicts.
+fn finish_rounds_at_once(names: [Str]) -> List<Text> {
+  for index, name in names {
+    connect("client-{index}")
+    _ = send("client-{index}", "play {name}")
+  }
+
+  set_disk_fault(:slow(1s))
+  verdicts = tasks.map_index(names.size, index => send("client-{index}", "12:00"))
+  set_disk_fault(:ok)
+  verdicts
+}
+
+test "a name whose first rounds end at once is only one of an address's 500" {
+  set_time_limit(120s)
+  with_server(() => {
+    connect("school")
+    _ = play_late("school", "ann", 2)
+    _ = finish_rounds_at_once(["bo", "bo", "bo"])
+    expect best_errors("school", "bo").size == 3
+    expect try_new_names("school", 499) == 498
+  })
+}
+
 test "when the disk is full, a player still gets the verdict, and is told that it wasn't saved" {
   with_server(() => {
     connect("ann")
