@@ -90,7 +90,7 @@ spec fn unit_and_side(verdict: Verdict) -> Str {
 
 pub fn recorded(outcome: Recorded) -> Text {
   match outcome {
-    :kept(0) => "That's your best round yet!"
+    :added_name | :kept(0) => "That's your best round yet!"
     :kept(place) => "That's number {place + 1} among your best rounds."
     :not_among_best => "That isn't among your best {rounds_kept} rounds."
     :table_full => "The table has no room for new players, so this round wasn't saved."

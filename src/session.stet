@@ -93,6 +93,11 @@ fn Session.save_round(self, name: Name, minutes_off: Size) -> Text {
     or (saved_state.Database.change failed _
       and (result == replies.not_saved or result == replies.maybe_saved))
 
+  // A name only counts against the address once it has been added, or may have been.
+  claim rate.spend never returned true
+    or saved_state.Database<State>.change<Recorded> returned :added_name
+    or result == replies.maybe_saved
+
   is_new = not database.state().has_player(name)
   if is_new and not rate.spend(new_names, "{@source}", 1) { return replies.too_many_names }
 

@@ -48,13 +48,22 @@ pub State is saved_state.Stored {
   }
 }
 
-// What became of a finished round. A place is an index among the player's best rounds.
-pub type Recorded = kept(place: Size) | not_among_best | table_full
+// What became of a finished round.
+pub type Recorded =
+  | added_name         // It's the name's first round, and so its best.
+  | kept(place: Size)  // The place is its index among the best rounds.
+  | not_among_best
+  | table_full
 
 pub fn State.record(edit self, name: Name, played: PlayedRound) -> Recorded {
   // Each outcome is true, so a round is only turned away for the reason that it gives.
   claim match result {
-    :kept(place) => @players.row(name) is some(holder) and holder.best.get(place) == played
+    :added_name => old @players.row(name) is none
+      and @players.row(name) is some(holder)
+      and holder.best == [played]
+    :kept(place) => old @players.row(name) is not none
+      and @players.row(name) is some(holder)
+      and holder.best.get(place) == played
     :not_among_best => @players.row(name) is some(holder)
       and holder.best.size == rounds_kept
       and holder.best.all(kept => kept.minutes_off <= played.minutes_off)
@@ -62,18 +71,19 @@ pub fn State.record(edit self, name: Name, played: PlayedRound) -> Recorded {
   }
 
   // Nobody else's rounds change, and nor do this player's unless the round is kept.
-  claim if result is :kept(_) {
+  claim if result is :added_name | :kept(_) {
     @players.differs_only_at(old @players, name)
   } else {
     identical(self, old self)
   }
 
-  if @players.size() >= max_players and not @players.has(name) { return :table_full }
+  is_new = not @players.has(name)
+  if is_new and @players.size() >= max_players { return :table_full }
 
   var holder = @players.get(name) else Player.new()
   place = holder.record(played) else return :not_among_best
   @players.put(name, holder)
-  :kept(place)
+  if is_new { :added_name } else { :kept(place) }
 }
 
 pub fn State.has_player(self, name: Name) -> Bool { @players.has(name) }

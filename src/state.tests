@@ -37,7 +37,7 @@ fn replace_rounds_of_ann(edit state: State, errors: [Size]) {
 test "a full table turns away new names, and still serves the players in it" {
   set_time_limit(120s)
   var state = State {}
-  for number in 0..max_players { expect state.record("{number}", missed_by(5)) == :kept(0) }
+  for number in 0..max_players { expect state.record("{number}", missed_by(5)) == :added_name }
 
   expect state.record("ann", missed_by(0)) == :table_full
   expect state.record("7", missed_by(0)) == :kept(0)
