@@ -21,5 +21,5 @@
 - A mistyped time isn't a guess. Starting another round or disconnecting drops the open round, with no score and no answer shown.
 - A name has 1 to 20 letters (a to z), digits, `-` or `_`. Case is ignored in names and commands.
 - Between equal rounds, the earlier stays ahead. Between equal totals, so does the player whose best rounds last changed earlier. Dates are in UTC.
-- The table holds 100,000 players, and one address may add 500 names a day, counted since the server started. Past either limit, or if the disk fails, a round is still scored, and the player is told that it wasn't saved, or may not have been.
+- The table holds 100,000 players, and one address may add 500 names a day, counted since the server started. A name counts while it's being saved, and afterward only if it was added or may have been. Past either limit, or if the disk fails, a round is still scored, and the player is told that it wasn't saved, or may not have been.
 - A connection is closed after 30 minutes of silence, a line of over 1,024 bytes, or an unknown command before its first valid one. Blank lines are ignored.

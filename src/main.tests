@@ -287,6 +287,20 @@ test "a name that couldn't be saved isn't one of an address's 500" {
   })
 }
 
+test "a name that may have been saved is one of an address's 500" {
+  set_time_limit(120s)
+  with_server(() => {
+    connect("school")
+    _ = play_late("school", "ann", 2)
+    set_disk_fault(:error)
+    expect play_late("school", "bo", 2).contains(replies.maybe_saved)
+
+    set_disk_fault(:ok)
+    wait(1m)
+    expect try_new_names("school", 499) == 498
+  })
+}
+
 // Opens a round under each name, on a connection of its own. All the guesses then arrive before the
 // first is saved. Returns their verdicts.
 fn finish_rounds_at_once(names: [Str]) -> List<Text> {
@@ -309,6 +323,18 @@ test "a name whose first rounds end at once is only one of an address's 500" {
     _ = finish_rounds_at_once(["bo", "bo", "bo"])
     expect best_errors("school", "bo").size == 3
     expect try_new_names("school", 499) == 498
+  })
+}
+
+test "rounds that end at once can't take an address past its 500 names" {
+  set_time_limit(120s)
+  with_server(() => {
+    connect("school")
+    expect try_new_names("school", 498) == 498
+
+    verdicts = finish_rounds_at_once(["ann", "bo", "cy", "di", "ed"])
+    expect verdicts.count(verdict => verdict.contains("your best round yet")) == 2
+    expect verdicts.count(verdict => verdict.contains(replies.too_many_names)) == 3
   })
 }
 

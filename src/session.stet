@@ -2,14 +2,12 @@
 import server/rate
 import server/rules
 import server/saved_state
+import ./allowance
 import ./player { Name, PlayedRound }
 import ./protocol { Guess }
 import ./replies
 import ./round { Puzzle, Round, Verdict }
 import ./state { Recorded, State, database }
-
-// The table never drops a player, so without this one client could fill it in minutes.
-const new_names = rate.Rate { name: "new names", n: 500, per: 24h }
 
 // `source` stands for the client's address.
 pub type Session { source: u64, name: Name? = none, open_round: Round? = none }
@@ -86,7 +84,7 @@ fn Session.save_round(self, name: Name, minutes_off: Size) -> Text {
 
   // The player only hears that a round was kept once the store has saved it. The store is always
   // asked, unless the address has added too many names.
-  claim (result == replies.too_many_names and rate.spend returned false)
+  claim (result == replies.too_many_names and allowance.hold_name returned none)
     or any saved_state.Database<State>.change<Recorded>() returned outcome {
       result == replies.recorded(outcome) and State.record returned outcome
     }
@@ -99,7 +97,8 @@ fn Session.save_round(self, name: Name, minutes_off: Size) -> Text {
     or result == replies.maybe_saved
 
   is_new = not database.state().has_player(name)
-  if is_new and not rate.spend(new_names, "{@source}", 1) { return replies.too_many_names }
+  hold = if is_new { allowance.hold_name(@source) } else { none }
+  if is_new and hold is none { return replies.too_many_names }
 
   outcome = database.change(rules.no_caller(), (state, tx) => {
     claim State.record.calls.size == 1
@@ -107,9 +106,13 @@ fn Session.save_round(self, name: Name, minutes_off: Size) -> Text {
     state.record(name, PlayedRound { minutes_off, at: tx.now })
   }) catch e {
     Log.line("can't save a round: {e}")
-    return if e.had_no_effect() { replies.not_saved } else { replies.maybe_saved }
+    if e.had_no_effect() { return replies.not_saved }
+
+    if take hold is some(held) { held.spend() }
+    return replies.maybe_saved
   }
 
+  if outcome is :added_name and take hold is some(held) { held.spend() }
   replies.recorded(outcome)
 }
 
