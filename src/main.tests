@@ -351,6 +351,17 @@ test "when the disk is full, a player still gets the verdict, and is told that i
   })
 }
 
+test "when the disk hangs, a player still gets the verdict, and can play on" {
+  with_server(() => {
+    connect("ann")
+    _ = play_late("ann", "ann", 4)
+    set_disk_fault(:slow(10m))
+    verdict = play_late("ann", "ann", 2)
+    expect verdict.starts_with("It rose on") and verdict.contains(replies.maybe_saved)
+    expect send("ann", "play").starts_with("A new satellite!")
+  })
+}
+
 // This runs many times, each with a crash, a power loss or a disk fault at a different step.
 test "whatever fails, what a player is told about saving is true" {
   with_server(() => {
