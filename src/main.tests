@@ -362,6 +362,28 @@ test "when the disk hangs, a player still gets the verdict, and can play on" {
   })
 }
 
+test "however the disk behaves, a guess is answered in seconds, and truthfully" {
+  with_server(() => {
+    connect("ann")
+    _ = play_late("ann", "ann", 8)
+    set_disk_fault(each(:full, :error, :slow(1s), :slow(4s), :slow(20s), :slow(10m)))
+
+    // The later rounds find the store still busy with the first, or recovering from it.
+    rounds = [("ann", 6), ("bo", 4), ("ann", 2)].map(((name, days_late)) => {
+      (name, play_late("ann", name, days_late))
+    })
+
+    set_disk_fault(:ok)
+    wait(11m)
+    for (name, verdict) in rounds {
+      expect verdict.starts_with("It rose on")
+      is_saved = best_errors("ann", name).has(numbers_before("minutes", verdict)[0])
+      if verdict.contains(replies.maybe_saved) { continue }
+      expect verdict.contains(if is_saved { "your best round yet" } else { replies.not_saved })
+    }
+  })
+}
+
 // This runs many times, each with a crash, a power loss or a disk fault at a different step.
 test "whatever fails, what a player is told about saving is true" {
   with_server(() => {
