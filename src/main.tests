@@ -2,6 +2,7 @@
 import tasks
 import server/scenarios {
   checkpoint, close, power_loss, send_sigterm, set_disk_fault, start, wait, write_bytes,
+  write_bytes_until,
 }
 import ./clock { SkyTime }
 import ./replies
@@ -19,9 +20,14 @@ fn receive(connection: Str) -> Text {
 
 fn connect(connection: Str) { expect receive(connection) == replies.welcome }
 
-// Sends a line, and returns the reply, which is empty if there wasn't one.
+// Sends a line, and returns the reply, which is empty if there wasn't one. After a verdict, it
+// waits for the news of the save too.
 fn send(connection: Str, line: Str) -> Text {
-  write_bytes(connection, "{line}\r\n", 10s).bytes().utf8_lossy().trim_end()
+  reply = write_bytes_until(connection, "{line}\r\n", 10s, so_far => {
+    not so_far.bytes().contains("It rose on") or so_far.bytes().contains(replies.play_again)
+  })
+
+  reply.bytes().utf8_lossy().trim_end()
 }
 
 // Returns every time in a reply, in order.
@@ -351,36 +357,62 @@ test "when the disk is full, a player still gets the verdict, and is told that i
   })
 }
 
-test "when the disk hangs, a player still gets the verdict, and can play on" {
+test "when the disk hangs, a player still gets the verdict, and hears later that it was saved" {
   with_server(() => {
     connect("ann")
     _ = play_late("ann", "ann", 4)
     set_disk_fault(:slow(10m))
     verdict = play_late("ann", "ann", 2)
-    expect verdict.starts_with("It rose on") and verdict.contains(replies.maybe_saved)
-    expect send("ann", "play").starts_with("A new satellite!")
+    expect verdict.starts_with("It rose on") and verdict.lines().size == 2
+
+    set_disk_fault(:ok)
+    wait(11m)
+    expect receive("ann") == "That's your best round yet! {replies.play_again}"
   })
 }
 
-test "however the disk behaves, a guess is answered in seconds, and truthfully" {
+test "however the disk behaves, a guess is judged in seconds, and the news of its save is true" {
   with_server(() => {
-    connect("ann")
-    _ = play_late("ann", "ann", 8)
+    connect("reader")
+    _ = play_late("reader", "ann", 8)
     set_disk_fault(each(:full, :error, :slow(1s), :slow(4s), :slow(20s), :slow(10m)))
 
     // The later rounds find the store still busy with the first, or recovering from it.
-    rounds = [("ann", 6), ("bo", 4), ("ann", 2)].map(((name, days_late)) => {
-      (name, play_late("ann", name, days_late))
+    rounds = [("first", "ann", 6), ("second", "bo", 4), ("third", "ann", 2)]
+    verdicts = rounds.map(((connection, name, days_late)) => {
+      connect(connection)
+      cutoff = times_in(send(connection, "play {name}"))[10]
+
+      // The blank line stands for input that's typed ahead, which makes the listener hold replies.
+      send(connection, "{clock.show(cutoff + days_late * 86_400)}\n")
     })
 
     set_disk_fault(:ok)
     wait(11m)
-    for (name, verdict) in rounds {
-      expect verdict.starts_with("It rose on")
-      is_saved = best_errors("ann", name).has(numbers_before("minutes", verdict)[0])
-      if verdict.contains(replies.maybe_saved) { continue }
-      expect verdict.contains(if is_saved { "your best round yet" } else { replies.not_saved })
+    for index, (connection, name, _) in rounds {
+      expect verdicts[index].starts_with("It rose on")
+      reply = verdicts[index] + receive(connection)
+      is_saved = best_errors("reader", name).has(numbers_before("minutes", reply)[0])
+      if reply.contains(replies.maybe_saved) { continue }
+      expect reply.contains(if is_saved { "your best round yet" } else { replies.not_saved })
     }
+  })
+}
+
+test "a round is saved even if its verdict can't be sent" {
+  with_server(() => {
+    connect("ann")
+    _ = play_late("ann", "ann", 2)
+
+    // The player leaves during one save, with two guesses still to be read. The first verdict after
+    // that draws a reset, and so sending the last one fails.
+    set_disk_fault(:slow(1s))
+    _ = write_bytes("ann", "play\n12:00\n".repeat(3), 500ms)
+    close("ann")
+    wait(10s)
+
+    connect("reader")
+    expect best_errors("reader", "ann").size == 4
   })
 }
 

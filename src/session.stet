@@ -44,42 +44,40 @@ spec fn due_verdict(open: Round, guess: Guess) -> Verdict {
   }
 }
 
-pub fn Session.guess(edit self, guess: Guess) -> Text {
+// A round that has been judged. Only a guess makes one, and it has to be saved, exactly once.
+pub unique type Finished { name: Name, pub readonly verdict: Verdict } must finish
+
+// Returns none if no round is open.
+pub fn Session.guess(edit self, guess: Guess) -> Finished? {
   // A guess always ends the round.
   claim @open_round is none and @name == old @name
 
-  // The player is shown the open round's own verdict, and then what became of saving it.
+  // It gets the open round's own verdict, under the player's own name.
   claim match old @open_round {
-    some(open) => any Session.save_round() returned outcome {
-      result == "{replies.verdict(due_verdict(open, guess))}\n{outcome} {replies.play_again}"
-    }
-    none => result == replies.no_round
+    some(open) => result is some(finished)
+      and finished.verdict == due_verdict(open, guess)
+      and last Round.judge returned judged
+      and finished.verdict == judged
+      and old @name == finished.name
+    none => result is none
   }
 
-  // All that's saved is that verdict's error, once, and under the player's own name.
-  claim Session.save_round.calls.size <= 1
-  claim before Session.save_round(_, name, minutes_off) {
-    old @open_round is some(open)
-      and minutes_off == due_verdict(open, guess).minutes_off
-      and old @name == name
-  }
-
-  finished = @open_round.take() else return replies.no_round
+  open = try @open_round.take()
   name = @name else panic("a round only starts once the player has a name")
   time = match guess {
     :exact(time) => time
-    :after_cutoff(time_of_day) => finished.puzzle.next_time_at(time_of_day)
+    :after_cutoff(time_of_day) => open.puzzle.next_time_at(time_of_day)
   }
 
-  verdict = finished.judge(time)
-  "{replies.verdict(verdict)}\n{@save_round(name, verdict.minutes_off)} {replies.play_again}"
+  Finished { name, verdict: open.judge(time) }
 }
 
-// Waits until the round is on disk, and returns what to tell the player about it.
-fn Session.save_round(self, name: Name, minutes_off: Size) -> Text {
+// Waits until the round is on disk, however long that takes, and returns what to tell the player.
+pub fn Session.save_round(self, take finished: Finished) -> Text {
+  // All that's saved is the verdict's error, once, and under the name that it was played as.
   claim saved_state.Database.change.calls.size <= 1
   claim before State.record(_, recorded_name, played) {
-    recorded_name == name and played.minutes_off == minutes_off
+    recorded_name == old finished.name and played.minutes_off == old finished.verdict.minutes_off
   }
 
   // The player only hears that a round was kept once the store has saved it. The store is always
@@ -96,6 +94,7 @@ fn Session.save_round(self, name: Name, minutes_off: Size) -> Text {
     or saved_state.Database<State>.change<Recorded> returned :added_name
     or result == replies.maybe_saved
 
+  Finished { name, verdict } = take finished
   is_new = not database.state().has_player(name)
   hold = if is_new { allowance.hold_name(@source) } else { none }
   if is_new and hold is none { return replies.too_many_names }
@@ -103,7 +102,7 @@ fn Session.save_round(self, name: Name, minutes_off: Size) -> Text {
   outcome = database.change(rules.no_caller(), (state, tx) => {
     claim State.record.calls.size == 1
 
-    state.record(name, PlayedRound { minutes_off, at: tx.now })
+    state.record(name, PlayedRound { minutes_off: verdict.minutes_off, at: tx.now })
   }) catch e {
     Log.line("can't save a round: {e}")
     if e.had_no_effect() { return replies.not_saved }

@@ -4,7 +4,8 @@ import server/listener
 import server/saved_state
 import ./protocol
 import ./replies
-import ./session { Session }
+import ./round { Round }
+import ./session { Finished, Session }
 import ./state { database }
 
 const max_line_size = 1_024
@@ -21,21 +22,27 @@ pub fn handle_connection(edit connection: listener.Connection) {
     last protocol.parse returned :guess(typed) and guess == typed and has_sent_puzzle_of(visit)
   }
 
+  // Each round that's judged is then handed to the store, even if the connection fails.
+  claim after Session.guess() returned some(_) { Session.save_round called }
+
   // Nothing is sent but fixed words, and the replies that commands made.
   claim before listener.Connection.send(_, bytes) {
     is_line(bytes, replies.welcome)
       or is_line(bytes, replies.help)
       or is_line(bytes, replies.farewell)
       or is_line(bytes, replies.stranger)
+      or is_line(bytes, replies.no_round)
       or (last replies.mistake returned reply and is_line(bytes, reply))
       or (last replies.leaders returned reply and is_line(bytes, reply))
       or (last Session.play returned reply and is_line(bytes, reply))
-      or (last Session.guess returned reply and is_line(bytes, reply))
+      or (last Round.judge returned verdict and is_line(bytes, replies.verdict(verdict)))
+      or (last Session.save_round returned note and is_line(bytes, "{note} {replies.play_again}"))
       or (last Session.best_rounds returned reply and is_line(bytes, reply))
   }
 
   claim never uses network except [
     listener.Connection.send,
+    listener.Connection.flush,
     listener.Connection.read_line,
     listener.Connection.source,
   ]
@@ -75,13 +82,40 @@ pub fn handle_connection(edit connection: listener.Connection) {
       :help => replies.help
       :top => replies.leaders(database.state().leaders())
       :play(name) => visit.play(name)
-      :guess(guess) => visit.guess(guess)
+      :guess(guess) => match visit.guess(guess) {
+        some(finished) => "{show_and_save(edit connection, visit, finished)} {replies.play_again}"
+        none => replies.no_round
+      }
       :best(name) => visit.best_rounds(name)
     }
 
     has_sent_command = true
     connection.send("{reply}\n")
   }
+}
+
+// Sends the verdict before saving it, since the wait for a disk that hangs can't be cut short.
+// Returns what to tell the player about the save.
+inline fn show_and_save(
+  edit connection: listener.Connection,
+  visit: Session,
+  take finished: Finished,
+) -> Text {
+  claim if succeeds {
+    any listener.Connection.send(_, bytes) returned _ {
+      is_line(bytes, replies.verdict(old finished.verdict))
+    }
+  }
+
+  {
+    connection.send("{replies.verdict(finished.verdict)}\n")
+    connection.flush()
+  } catch reason {
+    _ = visit.save_round(finished)  // The round counts even if the player has gone.
+    fail reason
+  }
+
+  visit.save_round(finished)
 }
 
 spec fn has_sent_puzzle_of(visit: Session) -> Bool {
