@@ -58,4 +58,6 @@ def check_flood_of(line):
         assert not complaints, f"{line}: {complaints[0].strip()}"
 
 
-check_flood_of("top")
+# There's a line for each kind of reply.
+for line in ["top", "help", "play hog", "12:00", "best leader-0", "hlep"]:
+    check_flood_of(line)
