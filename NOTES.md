@@ -23,4 +23,5 @@
 - Between equal rounds, the earlier stays ahead. Between equal totals, so does the player whose best rounds last changed earlier. Dates are in UTC.
 - The table holds 100,000 players, and one address may add 500 names a day, counted since the server started. A name counts while it's being saved, and afterward only if it was added or may have been. Past either limit, or if the disk fails, a round is still scored, and the player is told that it wasn't saved, or may not have been.
 - A verdict is sent before its round is saved, and the round is saved even if the player has left. The line about the save follows, so while the disk hangs, that line and the connection's later commands wait.
-- A connection is closed after 30 minutes of silence, a line of over 1,024 bytes, or an unknown command before its first valid one. Blank lines are ignored.
+- The server takes as many connections as fit in half of its memory, at 160 KB each, and in three quarters of its file descriptors. A newcomer is then told that it's full, unless there's a connection to drop that has sent nothing.
+- A connection is closed after 30 minutes of silence, a minute of not reading a reply that's held up, a line of over 1,024 bytes, or an unknown command before its first valid one. Blank lines are ignored.

@@ -14,6 +14,7 @@ pub const options: listener.Options = listener.Options {
   idle_timeout: 30m,  // A player may take a while to study the sightings.
   shutdown_timeout: 4s,
   files_per_connection: 0,
+  memory_per_connection: 160 << 10,  // A client that stops reading fills both of its buffers.
 }
 
 pub fn handle_connection(edit connection: listener.Connection) {
