@@ -1,7 +1,7 @@
 // These tests run the real main on a simulated network, disk and clock.
 import tasks
 import server/scenarios {
-  checkpoint, close, power_loss, send_sigterm, set_disk_fault, start, wait, write_bytes,
+  checkpoint, close, move_clock, power_loss, send_sigterm, set_disk_fault, start, wait, write_bytes,
   write_bytes_until,
 }
 import ./clock { SkyTime }
@@ -159,6 +159,17 @@ test "a player's five best rounds are kept, and survive a power failure" {
     connect("reader")
     expect best_errors("reader", "ann") == errors.sorted()[..5]
     expect best_errors("reader", "bo") == []
+  })
+}
+
+test "a best round has the date on which it was played" {
+  with_server(() => {
+    connect("ann")
+    _ = play_late("ann", "ann", 2)
+    move_clock(72h)
+    _ = play_late("ann", "ann", 4)
+    dates = send("ann", "best").lines()[1..].map(line => line.last_bytes(10))
+    expect dates == ["2027-03-01", "2027-03-04"]
   })
 }
 

@@ -41,7 +41,10 @@ pub fn random_round() -> Round uses Random {
     result.is_honest_about(rises_around(satellite, result.puzzle.cutoff))
   }
 
-  // The cutoff is drawn without looking at the satellite, so it's no hint about the next rise.
+  // The cutoff is drawn without looking at the satellite, and neither is drawn again to suit the
+  // other, so it's no hint about the next rise.
+  claim random_cutoff.calls.size == 1 and orbit.random_satellite.calls.size == 1
+
   // Nothing is added to what round_for makes, which is what secrecy.stet is about.
   claim any random_cutoff() returned cutoff {
     any orbit.random_satellite() returned satellite {

@@ -101,6 +101,7 @@ pub fn Session.save_round(self, take finished: Finished) -> Text {
 
   outcome = database.change(rules.no_caller(), (state, tx) => {
     claim State.record.calls.size == 1
+    claim before State.record(_, _, played) { played.at == old tx.now }
 
     state.record(name, PlayedRound { minutes_off: verdict.minutes_off, at: tx.now })
   }) catch e {

@@ -23,6 +23,9 @@ pub fn handle_connection(edit connection: listener.Connection) {
     last protocol.parse returned :guess(typed) and guess == typed and has_sent_puzzle_of(visit)
   }
 
+  // A round is played under the name that was just typed, if there was one.
+  claim before Session.play(_, name) { last protocol.parse returned :play(typed) and name == typed }
+
   // Each round that's judged is then handed to the store, even if the connection fails.
   claim after Session.guess() returned some(_) { Session.save_round called }
 
