@@ -41,8 +41,8 @@ def running_server():
 
 
 class Client(contextlib.AbstractContextManager):
-    def __init__(self):
-        self.socket = socket.create_connection(("127.0.0.1", PORT), timeout=60)
+    def __init__(self, source="127.0.0.1"):
+        self.socket = socket.create_connection(("127.0.0.1", PORT), 60, (source, 0))
         self.replies = self.socket.makefile()
         assert self.read(2).startswith("Welcome")
 
@@ -114,6 +114,16 @@ def check_that_a_flood_of_rounds_holds_nobody_up():
     assert max(waits) < elapsed / 4
 
 
+def is_added(name, source):
+    with Client(source) as client:
+        return "your best round yet" in client.ask(f"play {name}\nday 1 00:00", 15)
+
+
+def check_that_each_address_has_its_own_names():
+    assert [n for n in range(502) if not is_added(f"pupil-{n}", "127.0.0.2")] == [500, 501]
+    assert is_added("pupil-500", "127.0.0.3")
+
+
 with running_server():
     names = [f"player-{number}" for number in range(100)]
     with ThreadPoolExecutor(len(names)) as players:
@@ -126,6 +136,7 @@ with running_server():
     assert typical > 300
 
     check_that_a_flood_of_rounds_holds_nobody_up()
+    check_that_each_address_has_its_own_names()
 
 with running_server():
     check_leaders(results)
