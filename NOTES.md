@@ -1,9 +1,10 @@
 # Notes
 
 ## Open questions
-- **Should a name belong to one person?** The spec has no sign-in, so anyone can play under any name. That can only improve the name's best rounds, and never removes a better one.
-- **May the true rise be shown once the guess is in?** It is, since a time isn't one of the elements. Someone who fits an orbit to the times can estimate the elements, as they could from the sightings alone.
-- **Should luck be limited?** A player may skip rounds, and play as many as they like, so a script that guesses blindly will reach the top in time. The spec sets no limit, so there's none.
+- **Should a name belong to one person?** The spec has no sign-in, so anyone can play under any name. That never makes the name's best rounds worse, but a stranger's better rounds can push out the owner's, and a stranger can lose the name a tie (see the next question). The alternative is a password for each name.
+- **Who should win a tie among the leaders?** It's the player whose best rounds last changed earlier. So a kept round that adds no points, such as a wild guess by someone with under five rounds, drops its player behind their equals. The alternative is whoever reached the total first, which would have to be saved.
+- **May the true rise be shown once the guess is in?** It is, since a time isn't one of the elements. The sightings alone are enough to work out the orbit: a short script that fitted one to them got 20 rises out of 20 to within a second. Listing times only to the minute would blur that, but not prevent it.
+- **Should luck be limited?** A player may skip rounds, and play as many as they like, so a script that guessed blindly gave ten names the perfect total of 5,000 in 19 seconds. Since a tie goes to the earlier, nobody can ever enter `top` after that. The spec sets no limit, so there's none. The alternatives are a limit on rounds each day, a ranking by average, or a table that starts again each month.
 
 ## Rules that must always hold
 1. Nobody is ever shown a satellite's period, phase or inclination, or the observer's latitude, in a reply or in the log.

@@ -43,7 +43,7 @@ pub fn Player.record(edit self, played: PlayedRound) -> Size? {
     none => @best == old @best
   }
 
-  // Playing never costs a player anything, and a round only makes way for a better one.
+  // The best rounds never get worse, and a round only makes way for a better one.
   claim @is_at_least_as_good_as(old self)
   claim @has_kept_or_beaten(old self)
   claim every kept in old @best { @best.has(kept) or played.minutes_off < kept.minutes_off }

@@ -6,7 +6,7 @@ import ./player { Name, PlayedRound, Player, rounds_kept }
 const max_players = 100_000
 const leaders_shown = 10
 
-// The highest total comes first. In a tie, so does the player who got there first.
+// The highest total comes first. In a tie, so does the player whose best rounds changed earlier.
 data PlayerIndexes { rank: store.Index<(Int, Moment)> }
 
 PlayerIndexes is store.Indexes<Name, Player> {

@@ -57,3 +57,14 @@ test "the leaders are the ten highest totals, and a tie goes to whoever was firs
 
   expect state.leaders().map(((name, _)) => name).join(" ") == "p11 zed ann p0 p1 p2 p3 p4 p5 p6"
 }
+
+// NOTES.md asks the owner whether this is wanted.
+test "a kept round that scores nothing still puts its player behind in a tie" {
+  var state = State {}
+  for (second, name, minutes_off) in [(1, "ann", 0), (2, "bo", 0), (3, "ann", 20_000)] {
+    _ = state.record(name, PlayedRound { minutes_off, at: Moment.from_seconds(second) })
+  }
+
+  expect state.leaders().map(((name, leader)) => "{name} {leader.total_score()}")
+    == ["bo 1000", "ann 1000"]
+}
