@@ -43,7 +43,7 @@ The score is 10,000 / (10 + minutes off), rounded down. So it's 1,000 if you're 
 - These proofs say nothing of how long a reply takes, or of a panic's message, which is logged.
 
 **The puzzle**
-- Each round is about a satellite that was drawn for it. The code that picks the period, inclination and latitude stays within the ranges in NOTES.md, and the cutoff is a whole minute on one of days 8 to 365. That the draws vary is only tested.
+- Each round is about a satellite that was drawn for it, and neither that nor the cutoff is drawn a second time. The code that picks the period, inclination and latitude stays within the ranges in NOTES.md, and the cutoff is a whole minute on one of days 8 to 365. That the draws vary is only tested.
 - Every round has ten sightings, strictly increasing and all before the cutoff, and its answer is never before the cutoff.
 - The sightings and the answer are among the rises that were found for that satellite, and none between the first sighting and the answer is left out. Finding them is only tested.
 - The reply to `play` has each sighting and the cutoff in it. Their order there, the gaps between them, and how a time is written are only tested.
@@ -55,13 +55,14 @@ The score is 10,000 / (10 + minutes off), rounded down. So it's 1,000 if you're 
 - The reply to a guess gives that round's answer, your guess, its error and its score.
 
 **Best rounds** (these assume that the library's store works)
-- All that a guess saves is its own error and the date, once, under the name that you played as. Nobody else's rounds change.
+- A guess records its own error and the date, once, under the name that you played as, and recording it changes nobody else's rounds. That's tried even if the verdict can't be sent, unless your address is out of names.
+- A name only counts toward your address's limit if it was added, or you were told that it may have been. Whether a failed save gets "couldn't be saved" or "may not have been saved" is only tested.
 - You're only told that a round is among your best once the store has saved it in that place, and only told that it isn't if you have five that are as good. The wording of those messages is only tested.
 - A player's best rounds are in order. No saved change makes them worse, or removes one unless better rounds leave no room for it. The store also checks those two rules at each change.
 
 The compiler also enforces that:
 - Only src/orbit.stet can look at the elements, which are sealed, and a satellite is only drawn by code that can't send or log anything.
-- A round's answer is private to its module, and only a guess can have the round judged, which uses it up.
+- A round's answer is private to its module, and only a guess can have the round judged, which uses it up. The judged round can't be copied or dropped.
 - Playing logs nothing, apart from the listener's notices and whatever is logged while a finished round is being saved.
 
 ## What's checked as it runs
@@ -72,5 +73,7 @@ That a satellite rises often enough for a round. A failure would end just that c
 - That each element is drawn anew, evenly over its whole range and apart from the others, and that cutoffs are spread over the year.
 - That each command gets its reply, by comparing two connections with a plain model of the game. The built server's replies also have to match fixed patterns.
 - Reading commands, writing times, the score's exact formula, the goodbye messages, and listing the best rounds and the leaders.
-- The limits on names, though only from one address.
+- The limits on names, from several addresses, with rounds that end at once, and with a disk that fails.
+- That a verdict arrives while the disk hangs.
+- That clients who never read their replies can't use up the server's memory.
 - That a confirmed round survives crashes, power failures and disk faults, and that rounds which end at once are all counted.
