@@ -188,6 +188,45 @@ test "the leaders are listed best first, even after a restart" {
   })
 }
 
+// Plays a round with a guess that's this many minutes late, and returns the verdict. The round's
+// five draws are fixed, so that its answer is known.
+fn play_off_by(connection: Str, name: Str, minutes: Size) -> Text {
+  for _ in 0..5 { Random.below.answer_next(0) }
+  _ = send(connection, "play {name}")
+  rise = times_in("day 8 11:44:07")[0]
+  verdict = send(connection, clock.show(rise + 60 * minutes))
+  expect times_in(verdict)[0] == rise
+  verdict
+}
+
+// Returns the lines under the heading of `top`, with their words one space apart.
+fn top_rows(connection: Str) -> List<Text> {
+  send(connection, "top").lines()[1..].map(line => line.words().list().join(" "))
+}
+
+fn top_rows_for(name: Str) -> List<Text> {
+  connect("asker")
+  _ = send("asker", "play {name}")
+  rows = top_rows("asker")
+  close("asker")
+  rows
+}
+
+test "ten perfect totals share first place with an eleventh, and hide nobody's own place" {
+  with_server(() => {
+    connect("client")
+    _ = play_off_by("client", "ann", 10)
+    for number in 0..=10 {
+      for _ in 0..5 { _ = play_off_by("client", "p{number}", 0) }
+    }
+
+    leaders = List.filled_by(10, number => "1. p{number} 5000")
+    expect top_rows_for("p3") == leaders
+    expect top_rows_for("p10") == leaders + ["...", "1. p10 5000"]
+    expect top_rows_for("ann") == leaders + ["...", "12. ann 500"]
+  })
+}
+
 type Seat = left | right
 type Watcher = ann | bo
 type MinutesAfterCutoff = Int where -600 <= it <= 600
