@@ -227,6 +227,58 @@ test "ten perfect totals share first place with an eleventh, and hide nobody's o
   })
 }
 
+// Twelve rivals are more than `top` lists, and these few errors make many ties. They score 1,000,
+// 500, 19, 19 and 0.
+const rival_count = 12
+const tying_errors: List<Size> = [0, 10, 499, 500, 20_000]
+
+type Rival = Int where 0 <= it < rival_count
+type ErrorIndex = Int where 0 <= it < 5
+type RivalRounds = List<(Rival, ErrorIndex)> where it.size <= 16
+
+// A plain model of the leaders' table, which keeps every score.
+type Ladder { scores: Map<Text, List<Int>> = Map() }
+
+fn Ladder.total(self, name: Str) -> Int { (@scores.get(name) else []).sorted().last_items(5).sum() }
+
+fn Ladder.record(edit self, name: Str, minutes_off: Size) {
+  @scores.get_or_insert(name, []).push(10_000 / (10 + minutes_off))
+}
+
+fn Ladder.row(self, name: Str) -> Text {
+  higher = @scores.count((other, _) => @total(other) > @total(name))
+  "{higher + 1}. {name} {@total(name)}"
+}
+
+fn Ladder.check_top(self, asker: Str, rows: [Text]) {
+  listed: List<Text> = rows.first_items(10).map(row => copy row.words().list()[1])
+  totals = @scores.map((name, _) => @total(name)).sorted().reversed()
+  expect listed.map(name => @total(name)) == totals.first_items(10)
+
+  var expected = listed.map(name => @row(name))
+  if @scores.has(asker) and not listed.has(asker) { expected.append(["...", @row(asker)]) }
+  expect rows == expected
+}
+
+test "whatever is played, 'top' gives everyone their place among the leaders" (
+  rounds: RivalRounds,
+) {
+  set_time_limit(120s)
+  with_server(() => {
+    connect("client")
+    var ladder = Ladder {}
+
+    // Ten rivals start with a round each, so that the list is full.
+    for (rival, index) in List.filled_by(10, n => (Rival(n), ErrorIndex(n % 5))) + rounds {
+      _ = play_off_by("client", "p{rival}", tying_errors[index])
+      ladder.record("p{rival}", tying_errors[index])
+      ladder.check_top("p{rival}", top_rows("client"))
+    }
+
+    for rival in 0..rival_count { ladder.check_top("p{rival}", top_rows_for("p{rival}")) }
+  })
+}
+
 type Seat = left | right
 type Watcher = ann | bo
 type MinutesAfterCutoff = Int where -600 <= it <= 600
