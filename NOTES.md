@@ -14,6 +14,7 @@
 5. The puzzle is honest: the sightings are the satellite's last rises, with none left out, and I'm scored against its very next one.
 6. I get one guess at a round, and nobody sees the answer before guessing.
 7. Once I'm told that a round is among my best, only a better round of mine can push it out.
+8. My place is one more than the number of players with a higher total.
 
 ## Other rules
 - An orbit is a circle around a planet with the Earth's size, mass and spin. Its period is 95 to 180 minutes, and its inclination 25° to 100°. The observer's latitude, north or south, is at most the inclination, and at most 65°.
@@ -22,6 +23,7 @@
 - A mistyped time isn't a guess. Starting another round or disconnecting drops the open round, with no score and no answer shown.
 - A name has 1 to 20 letters (a to z), digits, `-` or `_`. Case is ignored in names and commands.
 - Between equal rounds, the earlier stays ahead. Between equal totals, so does the player whose best rounds last changed earlier. Dates are in UTC.
+- `top` lists ten players at most. If the connection's name has rounds and isn't among them, a line of `...` and that player's own row follow. It stays quick with a full table, wherever the asker stands.
 - The table holds 100,000 players, and one address may add 500 names a day, counted since the server started. A name counts while it's being saved, and afterward only if it was added or may have been. Past either limit, or if the disk fails, a round is still scored, and the player is told that it wasn't saved, or may not have been.
 - A verdict is sent before its round is saved, and the round is saved even if the player has left. The line about the save follows, so while the disk hangs, that line and the connection's later commands wait.
 - The server takes as many connections as fit in half of its memory, at 160 KB each, and in three quarters of its file descriptors. A newcomer is then told that it's full, unless there's a connection to drop that has sent nothing.

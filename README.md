@@ -31,10 +31,12 @@ Then connect with any line client, such as `nc 127.0.0.1 7000`. A round goes lik
 | `16:15` or `16:15:30` | guess the first such time from the cutoff on |
 | `day 212 16:15` | guess a time on a given day |
 | `best [NAME]` | see your best rounds, or another player's |
-| `top` | see the ten players whose best rounds add up to the most |
+| `top` | see the ten players whose best rounds add up to the most, and your own place if you aren't among them |
 | `help`, `quit` | list the commands, or leave |
 
 The score is 10,000 / (10 + minutes off), rounded down. So it's 1,000 if you're spot on, and 500 if you're ten minutes off.
+
+Equal totals share a place, so places may run 1, 1, 3.
 
 ## What's proved
 **Secrets**

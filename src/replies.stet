@@ -1,11 +1,11 @@
 // The words that players read. A reply has no line ending after its last line.
 import time
 import ./clock
-import ./player { Name, PlayedRound, Player, max_name_size, rounds_kept }
+import ./player { Name, PlayedRound, max_name_size, rounds_kept }
 import ./protocol { Mistake }
 import ./round { Puzzle, Verdict }
 import ./scoring
-import ./state { Recorded }
+import ./state { Leaders, Recorded, Standing }
 
 pub const welcome = """
   Welcome to Guess the Rise. There's a satellite up there: can you tell when it will next rise?
@@ -117,16 +117,19 @@ pub fn best_rounds(name: Name, rounds: [PlayedRound]) -> Text {
   reply
 }
 
-pub fn leaders(players: [(Name, Player)]) -> Text {
-  if players.is_empty() { return "Nobody has finished a round yet." }
+pub fn leaders(shown: Leaders) -> Text {
+  if shown.listed.is_empty() { return "Nobody has finished a round yet." }
 
   var reply: Text = "The leaders, by the total of their best {rounds_kept} scores:"
-  for index, (name, leader) in players {
-    total = column(leader.total_score(), 4)
-    reply.add("\n  {column(index + 1, 2)}. {name.pad_end(max_name_size)}  {total}")
-  }
+  for leader in shown.listed { reply.add("\n  {leader_row(leader)}") }
+  if shown.own is some(own) { reply.add("\n  ...\n  {leader_row(own)}") }
 
   reply
+}
+
+fn leader_row(standing: Standing) -> Text {
+  Standing { place, name, total } = standing
+  "{column(place, 2)}. {name.pad_end(max_name_size)}  {column(total, 4)}"
 }
 
 fn column(number: Int, width: Size) -> Text { "{number}".pad_start(width) }

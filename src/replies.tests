@@ -1,3 +1,4 @@
+import ./player { Player }
 import ./round
 
 test "a puzzle lists just its sightings, in order, each with the gap since the one before" {
@@ -35,8 +36,16 @@ test "the tables line up" {
       1. score 1000     0 min off  1970-01-01
       2. score  100    90 min off  1970-01-01
     """
-  expect leaders([("ann", ann)]) == """
+
+  listed = [Standing { place: 1, name: "ann", total: 1_100 }]
+  expect leaders(Leaders { listed, own: none }) == """
     The leaders, by the total of their best 5 scores:
        1. ann                   1100
+    """
+  expect leaders(Leaders { listed, own: Standing { place: 12, name: "bo", total: 95 } }) == """
+    The leaders, by the total of their best 5 scores:
+       1. ann                   1100
+      ...
+      12. bo                      95
     """
 }

@@ -128,3 +128,12 @@ pub fn Session.best_rounds(self, asked_for: Name?) -> Text {
   name = asked_for else @name else return replies.no_name
   replies.best_rounds(name, database.state().best_rounds(name))
 }
+
+pub fn Session.leaders(self) -> Text {
+  // This reply comes from the table alone too, and it's asked for under the player's own name.
+  claim any State.leaders(_, asker) returned shown {
+    asker == @name and result == replies.leaders(shown)
+  }
+
+  replies.leaders(database.state().leaders(@name))
+}

@@ -90,6 +90,26 @@ pub fn State.has_player(self, name: Name) -> Bool { @players.has(name) }
 
 pub fn State.best_rounds(self, name: Name) -> List<PlayedRound> { @players.get(name)?.best else [] }
 
-pub fn State.leaders(self) -> List<(Name, Player)> {
-  @players.all_by(it => it.rank).limit(leaders_shown).to_list()
+pub data Standing { place: Int, name: Name, total: Int }
+
+// `own` is the asker's standing, if they have rounds and aren't listed.
+pub data Leaders { listed: List<Standing>, own: Standing? }
+
+pub fn State.leaders(self, asker: Name?) -> Leaders {
+  first_rows = @players.all_by(it => it.rank).limit(leaders_shown).to_list()
+  listed = first_rows.map(((name, holder)) => @standing(name, holder))
+  if asker is some(name)
+      and @players.get(name) is some(holder)
+      and not listed.any(leader => leader.name == name) {
+    return Leaders { listed, own: @standing(name, holder) }
+  }
+
+  Leaders { listed, own: none }
+}
+
+// Equal totals share a place. The index counts the higher ones without visiting them.
+fn State.standing(self, name: Name, holder: Player) -> Standing {
+  total = holder.total_score()
+  higher = @players.all_by(it => it.rank).before(-total).count()
+  Standing { place: higher + 1, name, total }
 }

@@ -43,6 +43,17 @@ test "a full table turns away new names, and still serves the players in it" {
   expect state.record("7", missed_by(0)) == :kept(0)
 }
 
+// This would run out of time if finding a place meant walking the table.
+test "in a full table, a place is quick to find wherever the asker stands" {
+  set_time_limit(120s)
+  var state = State {}
+  for number in 0..max_players { _ = state.record("{number}", missed_by(number / 1_000)) }
+
+  for number in 1_000..max_players by 3 {
+    expect state.leaders("{number}").own?.place == number / 1_000 * 1_000 + 1
+  }
+}
+
 test "the leaders are the ten highest totals, and a tie goes to whoever was first" {
   var state = State {}
   for number in 0..12 { _ = state.record("p{number}", missed_by(20 + number)) }
@@ -55,7 +66,8 @@ test "the leaders are the ten highest totals, and a tie goes to whoever was firs
     _ = state.record(name, PlayedRound { minutes_off, at: Moment.from_seconds(second) })
   }
 
-  expect state.leaders().map(((name, _)) => name).join(" ") == "p11 zed ann p0 p1 p2 p3 p4 p5 p6"
+  expect state.leaders(none).listed.map(leader => leader.name).join(" ")
+    == "p11 zed ann p0 p1 p2 p3 p4 p5 p6"
 }
 
 // NOTES.md asks the owner whether this is wanted.
@@ -65,6 +77,6 @@ test "a kept round that scores nothing still puts its player behind in a tie" {
     _ = state.record(name, PlayedRound { minutes_off, at: Moment.from_seconds(second) })
   }
 
-  expect state.leaders().map(((name, leader)) => "{name} {leader.total_score()}")
+  expect state.leaders(none).listed.map(leader => "{leader.name} {leader.total}")
     == ["bo 1000", "ann 1000"]
 }

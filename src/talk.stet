@@ -6,7 +6,6 @@ import ./protocol
 import ./replies
 import ./round { Round }
 import ./session { Finished, Session }
-import ./state { database }
 
 const max_line_size = 1_024
 
@@ -37,7 +36,7 @@ pub fn handle_connection(edit connection: listener.Connection) {
       or is_line(bytes, replies.stranger)
       or is_line(bytes, replies.no_round)
       or (last replies.mistake returned reply and is_line(bytes, reply))
-      or (last replies.leaders returned reply and is_line(bytes, reply))
+      or (last Session.leaders returned reply and is_line(bytes, reply))
       or (last Session.play returned reply and is_line(bytes, reply))
       or (last Round.judge returned verdict and is_line(bytes, replies.verdict(verdict)))
       or (last Session.save_round returned note and is_line(bytes, "{note} {replies.play_again}"))
@@ -84,7 +83,7 @@ pub fn handle_connection(edit connection: listener.Connection) {
       :blank => continue
       :quit => return connection.send("{replies.farewell}\n")
       :help => replies.help
-      :top => replies.leaders(database.state().leaders())
+      :top => visit.leaders()
       :play(name) => visit.play(name)
       :guess(guess) => match visit.guess(guess) {
         some(finished) => "{show_and_save(edit connection, visit, finished)} {replies.play_again}"

@@ -16,12 +16,12 @@ def connect_without_reading(line):
     hog.connect(ADDRESS)
     hog.setblocking(False)
     with contextlib.suppress(ConnectionError):  # A full server may already have turned it away.
-        hog.send(b"help\n" + f"{line}\n".encode() * 30_000)
+        hog.send(b"play straggler\n" + f"{line}\n".encode() * 30_000)
     return hog
 
 
-def play_round(player, name):
-    player.write(f"play {name}\n12:00\n")
+def play_round(player, name, guess="12:00"):
+    player.write(f"play {name}\n{guess}\n")
     player.flush()
     last_line = [player.readline() for _ in range(15)][-1]
     assert last_line.startswith("That's your best round yet!"), last_line
@@ -38,11 +38,12 @@ def check_flood_of(line):
         stack.callback(server.kill)
         assert server.stdout.readline().startswith(b"listening on")
 
-        # Ten leaders make the reply to 'top' as long as it gets.
+        # Ten leaders, and an asker who's behind them, make the reply to 'top' as long as it gets.
         player = stack.enter_context(socket.create_connection(ADDRESS, timeout=60)).makefile("rw")
         assert player.readline().startswith("Welcome") and player.readline()
         for number in range(10):
             play_round(player, f"leader-{number}")
+        play_round(player, "straggler", "day 9999 00:00")
 
         with contextlib.ExitStack() as hogs:
             for batch in range(20):
