@@ -227,6 +227,35 @@ test "ten perfect totals share first place with an eleventh, and hide nobody's o
   })
 }
 
+fn expect_top_before_and_after_a_restart(expected: [Text]) {
+  expect top_rows("client") == expected
+  send_sigterm()
+  start([])
+  close("client")
+  connect("client")
+  expect top_rows("client") == expected
+}
+
+test "among equals, whoever reached the total first stays ahead" {
+  with_server(() => {
+    for connection in ["client", "stranger"] { connect(connection) }
+    for name in ["ann", "bo"] { _ = play_off_by("client", name, 0) }
+    expect send("stranger", "play ann\nday 9999 00:00").contains("for a score of 0.")
+    expect_top_before_and_after_a_restart(["1. ann 1000", "1. bo 1000"])
+
+    // Errors of 499 and 500 minutes both score 19.
+    for name in ["cy", "di"] {
+      for _ in 0..5 { _ = play_off_by("client", name, 500) }
+    }
+
+    expect play_off_by("client", "cy", 499).contains("That's your best round yet!")
+    expect_top_before_and_after_a_restart(["1. ann 1000", "1. bo 1000", "3. cy 95", "3. di 95"])
+
+    for name in ["bo", "ann"] { _ = play_off_by("client", name, 10) }
+    expect top_rows("client") == ["1. bo 1500", "1. ann 1500", "3. cy 95", "3. di 95"]
+  })
+}
+
 // Twelve rivals are more than `top` lists, and these few errors make many ties. They score 1,000,
 // 500, 19, 19 and 0.
 const rival_count = 12
