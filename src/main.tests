@@ -227,12 +227,15 @@ test "ten perfect totals share first place with an eleventh, and hide nobody's o
   })
 }
 
+fn restart_and_reconnect(connection: Str) {
+  close(connection)
+  start([])
+  connect(connection)
+}
+
 fn expect_top_before_and_after_a_restart(expected: [Text]) {
   expect top_rows("client") == expected
-  send_sigterm()
-  start([])
-  close("client")
-  connect("client")
+  restart_and_reconnect("client")
   expect top_rows("client") == expected
 }
 
@@ -263,34 +266,43 @@ const tying_errors: List<Size> = [0, 10, 499, 500, 20_000]
 
 type Rival = Int where 0 <= it < rival_count
 type ErrorIndex = Int where 0 <= it < 5
-type RivalRounds = List<(Rival, ErrorIndex)> where it.size <= 16
+type LadderStep = round(Rival, ErrorIndex) | set_clock_back(is_far: Bool) | restart
+type LadderSteps = List<LadderStep> where it.size <= 20
 
-// A plain model of the leaders' table, which keeps every score.
-type Ladder { scores: Map<Text, List<Int>> = Map() }
+// A plain model of the leaders' table. It keeps every score, and lists the names in the order in
+// which they reached their totals.
+type Ladder { scores: Map<Text, List<Int>> = Map(), arrivals: List<Text> = [] }
 
-fn Ladder.total(self, name: Str) -> Int { (@scores.get(name) else []).sorted().last_items(5).sum() }
+fn Ladder.total(self, name: Str) -> Int? {
+  @scores.get(name).map(scores => scores.sorted().last_items(5).sum())
+}
 
 fn Ladder.record(edit self, name: Str, minutes_off: Size) {
+  earlier_total = @total(name)
   @scores.get_or_insert(name, []).push(10_000 / (10 + minutes_off))
+  if @total(name) != earlier_total {
+    @arrivals.retain(other => other != name)
+    @arrivals.push(name)
+  }
 }
 
-fn Ladder.row(self, name: Str) -> Text {
-  higher = @scores.count((other, _) => @total(other) > @total(name))
-  "{higher + 1}. {name} {@total(name)}"
+fn Ladder.top_rows(self, asker: Str) -> List<Text> {
+  totals = @arrivals.map(name => (name, @total(name) else panic("it has a round")))
+  order = totals.sorted_by(((_, total)) => -total)
+  rows = order.map(((name, total)) => {
+    "{1 + totals.count(((_, other)) => other > total)}. {name} {total}"
+  })
+
+  var shown = copy rows.first_items(10)
+  if order.find_where(((name, _)) => name == asker) is some(index) and index >= 10 {
+    shown.append(["...", rows[index]])
+  }
+
+  shown
 }
 
-fn Ladder.check_top(self, asker: Str, rows: [Text]) {
-  listed: List<Text> = rows.first_items(10).map(row => copy row.words().list()[1])
-  totals = @scores.map((name, _) => @total(name)).sorted().reversed()
-  expect listed.map(name => @total(name)) == totals.first_items(10)
-
-  var expected = listed.map(name => @row(name))
-  if @scores.has(asker) and not listed.has(asker) { expected.append(["...", @row(asker)]) }
-  expect rows == expected
-}
-
-test "whatever is played, 'top' gives everyone their place among the leaders" (
-  rounds: RivalRounds,
+test "whatever is played, and whatever the clock does, 'top' agrees with a plain model" (
+  steps: LadderSteps,
 ) {
   set_time_limit(120s)
   with_server(() => {
@@ -298,13 +310,23 @@ test "whatever is played, 'top' gives everyone their place among the leaders" (
     var ladder = Ladder {}
 
     // Ten rivals start with a round each, so that the list is full.
-    for (rival, index) in List.filled_by(10, n => (Rival(n), ErrorIndex(n % 5))) + rounds {
-      _ = play_off_by("client", "p{rival}", tying_errors[index])
-      ladder.record("p{rival}", tying_errors[index])
-      ladder.check_top("p{rival}", top_rows("client"))
+    first_rounds = List.filled_by(10, n => LadderStep.round(Rival(n), ErrorIndex(n % 5)))
+    for step in first_rounds + steps {
+      match step {
+        :round(rival, index) => {
+          _ = play_off_by("client", "p{rival}", tying_errors[index])
+          ladder.record("p{rival}", tying_errors[index])
+          expect top_rows("client") == ladder.top_rows("p{rival}")
+        }
+        // After a short step the store's clock stands still, so rounds share a time.
+        :set_clock_back(is_far) => move_clock(if is_far { -1h } else { -30s })
+        :restart => restart_and_reconnect("client")
+      }
     }
 
-    for rival in 0..rival_count { ladder.check_top("p{rival}", top_rows_for("p{rival}")) }
+    for rival in 0..rival_count {
+      expect top_rows_for("p{rival}") == ladder.top_rows("p{rival}")
+    }
   })
 }
 
