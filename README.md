@@ -36,7 +36,7 @@ Then connect with any line client, such as `nc 127.0.0.1 7000`. A round goes lik
 
 The score is 10,000 / (10 + minutes off), rounded down. So it's 1,000 if you're spot on, and 500 if you're ten minutes off.
 
-Equal totals share a place, so places may run 1, 1, 3.
+Equal totals share a place, so places may run 1, 1, 3. Whoever reached the total first is listed first.
 
 ## What's proved
 **Secrets**

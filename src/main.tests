@@ -2,7 +2,7 @@
 import tasks
 import server/scenarios {
   checkpoint, close, move_clock, power_loss, send_sigterm, set_disk_fault, start, wait, write_bytes,
-  write_bytes_until,
+  write_bytes_until, write_file,
 }
 import ./clock { SkyTime }
 import ./replies
@@ -256,6 +256,27 @@ test "among equals, whoever reached the total first stays ahead" {
 
     for name in ["bo", "ann"] { _ = play_off_by("client", name, 10) }
     expect top_rows("client") == ["1. bo 1500", "1. ann 1500", "3. cy 95", "3. di 95"]
+  })
+}
+
+// A build that didn't number arrivals saved these files. Ann and then Bo had been spot on, and then
+// Ann had scored 0, so it listed Bo first.
+const older_data = embed "../test/before-arrivals/"
+
+test "data from before arrivals were numbered opens in its old order, and keeps it" {
+  scenarios.run(main, autostart: false, settings: ["--listen", "127.0.0.1:8090"], () => {
+    for (name, bytes) in older_data { write_file("data/{name}", bytes) }
+    start([])
+    connect("client")
+    expect best_errors("client", "ann") == [0, 13_878_087] and best_errors("client", "bo") == [0]
+    expect top_rows("client") == ["1. bo 1000", "1. ann 1000"]
+
+    expect send("client", "play bo\nday 9999 00:00").contains("for a score of 0.")
+    expect_top_before_and_after_a_restart(["1. bo 1000", "1. ann 1000"])
+
+    move_clock(-365 * 24h)
+    _ = play_off_by("client", "abe", 0)
+    expect_top_before_and_after_a_restart(["1. bo 1000", "1. ann 1000", "1. abe 1000"])
   })
 }
 

@@ -16,7 +16,11 @@ fn is_name(text: Str) -> Bool {
 
 pub data PlayedRound { minutes_off: Size, at: Moment }
 
-pub type Player { pub readonly best: List<PlayedRound> = [] }
+// When a player reached their total. Arrivals are numbered from 1, since rounds can share a time
+// and a clock can be set back.
+pub data Arrival { number: Size, at: Moment }
+
+pub type Player { pub readonly best: List<PlayedRound> = [], saved_arrival: Arrival? = none }
   claim @best.size <= rounds_kept
   claim every i in 1..@best.size { @best[i - 1].minutes_off <= @best[i].minutes_off }
 
@@ -34,8 +38,9 @@ pub fn Player.place_for(self, minutes_off: Size) -> Size? {
   if place < rounds_kept { place } else { none }
 }
 
-// Keeps a round if it's among the best, and returns its index there.
-pub fn Player.record(edit self, played: PlayedRound) -> Size? {
+// Keeps a round if it's among the best, and returns its index there. If it brings the player to a
+// new total, they arrive there with this number.
+pub fn Player.record(edit self, played: PlayedRound, number: Size) -> Size? {
   claim result == (old self).place_for(played.minutes_off)
   claim match result {
     some(place) =>
@@ -49,15 +54,23 @@ pub fn Player.record(edit self, played: PlayedRound) -> Size? {
   claim every kept in old @best { @best.has(kept) or played.minutes_off < kept.minutes_off }
 
   place = try @place_for(played.minutes_off)
+  earlier_total = @total_score()
+  earlier_arrival = @arrival()
   @best.insert(place, played)
   @best.truncate(rounds_kept)
+
+  has_new_total = earlier_arrival is none or @total_score() != earlier_total
+  @saved_arrival = if has_new_total { Arrival { number, at: played.at } } else { earlier_arrival }
   place
 }
 
 pub fn Player.total_score(self) -> Int { @best.sum(played => scoring.score(played.minutes_off)) }
 
-// Returns when the best rounds last changed.
-pub fn Player.last_improved(self) -> Moment? { @best.map(played => played.at).max() }
+// Returns none if the player has no rounds. Those who were saved before arrivals were numbered come
+// first, in the order in which their best rounds last changed.
+pub fn Player.arrival(self) -> Arrival? {
+  @saved_arrival else Arrival { number: 0, at: try @best.map(played => played.at).max() }
+}
 
 pub fn Player.is_at_least_as_good_as(self, other: Player) -> Bool {
   @best.size >= other.best.size

@@ -28,7 +28,7 @@ test "a verdict says which way the guess was off" {
 test "the tables line up" {
   var ann = Player.new()
   for minutes_off in [90, 0] {
-    _ = ann.record(PlayedRound { minutes_off, at: Moment.epoch() })
+    _ = ann.record(PlayedRound { minutes_off, at: Moment.epoch() }, 1)
   }
 
   expect best_rounds("ann", ann.best) == """

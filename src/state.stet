@@ -6,18 +6,21 @@ import ./player { Name, PlayedRound, Player, rounds_kept }
 const max_players = 100_000
 const leaders_shown = 10
 
-// The highest total comes first. In a tie, so does the player whose best rounds changed earlier.
-data PlayerIndexes { rank: store.Index<(Int, Moment)> }
+// The highest total comes first. In a tie, so does the player who reached it first.
+data PlayerIndexes { rank: store.Index<(Int, Size, Moment)> }
 
 PlayerIndexes is store.Indexes<Name, Player> {
   fn add_keys(edit self, _name: Name, holder: Player) {
-    if holder.last_improved() is some(since) { @rank.add((-holder.total_score(), since)) }
+    if holder.arrival() is some(arrival) {
+      @rank.add((-holder.total_score(), arrival.number, arrival.at))
+    }
   }
 }
 
 pub type State {
   players: store.Table<Name, Player, store.InMemory, PlayerIndexes> =
     store.Table(max_rows: max_players),
+  last_number: Size = 0,  // No player's arrival has a higher number.
 }
 
 pub State is store.Tables
@@ -81,7 +84,8 @@ pub fn State.record(edit self, name: Name, played: PlayedRound) -> Recorded {
   if is_new and @players.size() >= max_players { return :table_full }
 
   var holder = @players.get(name) else Player.new()
-  place = holder.record(played) else return :not_among_best
+  place = holder.record(played, @last_number + 1) else return :not_among_best
+  @last_number += 1
   @players.put(name, holder)
   if is_new { :added_name } else { :kept(place) }
 }

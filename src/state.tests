@@ -70,13 +70,21 @@ test "the leaders are the ten highest totals, and a tie goes to whoever was firs
     == "p11 zed ann p0 p1 p2 p3 p4 p5 p6"
 }
 
-// NOTES.md asks the owner whether this is wanted.
-test "a kept round that scores nothing still puts its player behind in a tie" {
+test "a kept round that scores nothing leaves its player ahead in a tie" {
   var state = State {}
   for (second, name, minutes_off) in [(1, "ann", 0), (2, "bo", 0), (3, "ann", 20_000)] {
     _ = state.record(name, PlayedRound { minutes_off, at: Moment.from_seconds(second) })
   }
 
   expect state.leaders(none).listed.map(leader => "{leader.name} {leader.total}")
-    == ["bo 1000", "ann 1000"]
+    == ["ann 1000", "bo 1000"]
+}
+
+test "ties go by the order of the rounds, even if the clock stood still or went back" {
+  var state = State {}
+  for (second, name) in [(5, "zed"), (5, "cy"), (1, "bo"), (1, "ann")] {
+    _ = state.record(name, PlayedRound { minutes_off: 0, at: Moment.from_seconds(second) })
+  }
+
+  expect state.leaders(none).listed.map(leader => leader.name).join(" ") == "zed cy bo ann"
 }

@@ -1,0 +1,2 @@
+
+3398615823 1423 7 2 1204
