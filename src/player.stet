@@ -53,11 +53,15 @@ pub fn Player.record(edit self, played: PlayedRound, number: Size) -> Size? {
   claim @has_kept_or_beaten(old self)
   claim every kept in old @best { @best.has(kept) or played.minutes_off < kept.minutes_off }
 
+  // No round moves the player down the leaders' table.
+  claim @has_risen_or_stayed(old self)
+
   place = try @place_for(played.minutes_off)
   earlier_total = @total_score()
   earlier_arrival = @arrival()
   @best.insert(place, played)
   @best.truncate(rounds_kept)
+  proof better_rounds_never_total_less(@best, old @best)
 
   has_new_total = earlier_arrival is none or @total_score() != earlier_total
   @saved_arrival = if has_new_total { Arrival { number, at: played.at } } else { earlier_arrival }
@@ -75,6 +79,25 @@ pub fn Player.arrival(self) -> Arrival? {
 pub fn Player.is_at_least_as_good_as(self, other: Player) -> Bool {
   @best.size >= other.best.size
     and every i in 0..other.best.size { @best[i].minutes_off <= other.best[i].minutes_off }
+}
+
+proof fn better_rounds_never_total_less(later: [PlayedRound], earlier: [PlayedRound]) {
+  require later.size >= earlier.size
+  require every i in 0..earlier.size { later[i].minutes_off <= earlier[i].minutes_off }
+
+  claim later.sum(played => scoring.score(played.minutes_off))
+    >= earlier.sum(played => scoring.score(played.minutes_off))
+
+  if earlier.is_empty() { return }
+  scoring.score_never_rises_with_the_error(later[0].minutes_off, earlier[0].minutes_off)
+  better_rounds_never_total_less(later[1..], earlier[1..])
+}
+
+// Returns whether the total has risen, or else it and the player's turn among equals are unchanged.
+pub fn Player.has_risen_or_stayed(self, earlier: Player) -> Bool {
+  earlier.best.is_empty()
+    or @total_score() > earlier.total_score()
+    or (@total_score() == earlier.total_score() and @arrival() == earlier.arrival())
 }
 
 // Returns whether each of the earlier best rounds is still here, unless more rounds beat it now

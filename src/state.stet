@@ -48,6 +48,26 @@ pub State is saved_state.Stored {
     kept_only_better_pushes_out =
       tx.keeps_rule("only a better round pushes one out", only_better_pushes_out)
     proved require kept_only_better_pushes_out
+
+    nobody_drops = after.players.all_changes(before.players, (_, was, now) => match (was, now) {
+      (some(earlier), some(later)) => later.has_risen_or_stayed(earlier)
+      (_, _) => true
+    })
+
+    kept_nobody_drops =
+      tx.keeps_rule("a player's total rises, or they keep their turn among equals", nobody_drops)
+    proved require kept_nobody_drops
+
+    arrives_last = after.last_number >= before.last_number
+      and after.players.all_changes(before.players, (_, was, now) => {
+        now is none
+          or now?.total_score() == was?.total_score()
+          or (now?.arrival() is some(arrival)
+            and before.last_number < arrival.number <= after.last_number)
+      })
+
+    kept_arrives_last = tx.keeps_rule("a new total is the latest arrival", arrives_last)
+    proved require kept_arrives_last
   }
 }
 

@@ -27,6 +27,20 @@ test "a round may only be pushed out by better ones, and not while there's room 
   expect is_allowed(state => replace_rounds_of_ann(edit state, [4, 4, 4, 4, 4]))
 }
 
+test "no change may renumber a player whose total stays, or give a new total an old number" {
+  expect is_allowed(state => { _ = state.record("ann", missed_by(20_000)) })
+  expect not is_allowed(state => {
+    state.players.remove("ann")
+    _ = state.record("ann", missed_by(5))
+  })
+
+  expect is_allowed(state => { _ = state.record("bo", missed_by(5)) })
+  expect not is_allowed(state => {
+    state.last_number = 0
+    _ = state.record("bo", missed_by(5))
+  })
+}
+
 fn replace_rounds_of_ann(edit state: State, errors: [Size]) {
   state.players.remove("ann")
   for minutes_off in errors {
