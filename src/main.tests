@@ -239,7 +239,7 @@ fn expect_top_before_and_after_a_restart(expected: [Text]) {
   expect top_rows("client") == expected
 }
 
-test "among equals, whoever reached the total first stays ahead" {
+test "ties keep their order as the table fills, and a round only counts for its own name" {
   with_server(() => {
     for connection in ["client", "stranger"] { connect(connection) }
     for name in ["ann", "bo"] { _ = play_off_by("client", name, 0) }
@@ -256,6 +256,23 @@ test "among equals, whoever reached the total first stays ahead" {
 
     for name in ["bo", "ann"] { _ = play_off_by("client", name, 10) }
     expect top_rows("client") == ["1. bo 1500", "1. ann 1500", "3. cy 95", "3. di 95"]
+
+    for number in 0..=10 {
+      for _ in 0..5 { _ = play_off_by("client", "p{number}", 0) }
+    }
+
+    leaders = List.filled_by(10, number => "1. p{number} 5000")
+    expect top_rows_for("p10") == leaders + ["...", "1. p10 5000"]
+    expect top_rows_for("ann") == leaders + ["...", "12. ann 1500"]
+    expect top_rows_for("di") == leaders + ["...", "14. di 95"]
+    expect top_rows_for("p3") == leaders and top_rows_for("eve") == leaders
+    connect("nameless")
+    expect top_rows("nameless") == leaders
+
+    _ = play_off_by("client", "ann-2", 30)
+    _ = play_off_by("client", "ann", 0)
+    expect best_errors("client", "ann-2") == [30]
+    expect top_rows_for("ann-2") == leaders + ["...", "14. ann-2 250"]
   })
 }
 
