@@ -15,6 +15,7 @@
 7. Once I'm told that a round is among my best, only a better round of mine can push it out.
 8. My place is one more than the number of players with a higher total.
 9. A round under my name never moves me down the leaders' table, whoever plays it.
+10. A round changes nobody's best rounds or total but those of the name that it was played under.
 
 ## Other rules
 - An orbit is a circle around a planet with the Earth's size, mass and spin. Its period is 95 to 180 minutes, and its inclination 25° to 100°. The observer's latitude, north or south, is at most the inclination, and at most 65°.

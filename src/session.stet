@@ -103,6 +103,9 @@ pub fn Session.save_round(self, take finished: Finished) -> Text {
     claim State.record.calls.size == 1
     claim before State.record(_, _, played) { played.at == old tx.now }
 
+    // Whichever methods the change calls, nobody else's rounds or total change.
+    claim state.has_same_players_except(old state, name)
+
     state.record(name, PlayedRound { minutes_off: verdict.minutes_off, at: tx.now })
   }) catch e {
     Log.line("can't save a round: {e}")

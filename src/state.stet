@@ -68,6 +68,15 @@ pub State is saved_state.Stored {
 
     kept_arrives_last = tx.keeps_rule("a new total is the latest arrival", arrives_last)
     proved require kept_arrives_last
+
+    // Session.save_round claims which player it is. This rule also covers the edits that its claim
+    // can't see, such as those of an `add_to_change`.
+    one_player = after.players.all_changes(before.players, (name, _, _) => {
+      after.players.all_changes(before.players, (other, _, _) => other == name)
+    })
+
+    kept_one_player = tx.keeps_rule("a change edits one player at most", one_player)
+    proved require kept_one_player
   }
 }
 
@@ -108,6 +117,12 @@ pub fn State.record(edit self, name: Name, played: PlayedRound) -> Recorded {
   @last_number += 1
   @players.put(name, holder)
   if is_new { :added_name } else { :kept(place) }
+}
+
+pub spec fn State.has_same_players_except(self, earlier: State, name: Name) -> Bool {
+  every other: Name {
+    if other != name { identical(@players.row(other), earlier.players.row(other)) }
+  }
 }
 
 pub fn State.has_player(self, name: Name) -> Bool { @players.has(name) }

@@ -41,6 +41,13 @@ test "no change may renumber a player whose total stays, or give a new total an 
   })
 }
 
+test "no change may edit two players" {
+  expect not is_allowed(state => {
+    _ = state.record("ann", missed_by(0))
+    _ = state.record("bo", missed_by(0))
+  })
+}
+
 fn replace_rounds_of_ann(edit state: State, errors: [Size]) {
   state.players.remove("ann")
   for minutes_off in errors {
