@@ -1,10 +1,5 @@
 # Notes
 
-## Open questions
-- **Should a name belong to one person?** The spec has no sign-in, so anyone can play under any name. That never makes the name's best rounds worse, but a stranger's better rounds can push out the owner's. The alternative is a password for each name.
-- **May the true rise be shown once the guess is in?** It is, since a time isn't one of the elements. The sightings alone are enough to work out the orbit: a short script that fitted one to them got 20 rises out of 20 to within a second. Listing times only to the minute would blur that, but not prevent it.
-- **Should luck be limited?** A player may skip rounds, and play as many as they like, so a script that guessed blindly gave ten names the perfect total of 5,000 in 19 seconds. Since a tie goes to the earlier, nobody can ever enter `top` after that. The spec sets no limit, so there's none. The alternatives are a limit on rounds each day, a ranking by average, or a table that starts again each month.
-
 ## Rules that must always hold
 1. Nobody is ever shown a satellite's period, phase or inclination, or the observer's latitude, in a reply or in the log.
 2. My error is how far I was from the true rise, in whole minutes with a half rounded up, whether I was early or late.
@@ -21,12 +16,15 @@
 - An orbit is a circle around a planet with the Earth's size, mass and spin. Its period is 95 to 180 minutes, and its inclination 25° to 100°. The observer's latitude, north or south, is at most the inclination, and at most 65°.
 - A rise is the first whole second at which the satellite is above a flat horizon, by day or night. A rise right at the cutoff is the answer.
 - The cutoff is a whole minute on one of days 8 to 365. A guess may be on any day from 1 to 9999, even before the cutoff, and may start with the word `guess`.
+- Sightings are exact to the second, and working out the orbit from them is fair play. The true rise is shown once the guess is in.
+- Rounds are unlimited, and free to skip.
 - A mistyped time isn't a guess. Starting another round or disconnecting drops the open round, with no score and no answer shown.
 - A name has 1 to 20 letters (a to z), digits, `-` or `_`. Case is ignored in names and commands.
+- Anyone may play under any name, for now.
 - Between equal rounds, the earlier stays ahead. Dates are in UTC.
 - Among equal totals, whoever reached that total first is listed first, whatever the clock says. A round that leaves a total as it was leaves the order as it was, even if it's kept among the best. Players who were saved before arrivals were numbered, and whose totals haven't changed since, come first among their equals, in the order that they had then.
 - `top` lists ten players at most. If the connection's name has rounds and isn't among them, a line of `...` and that player's own row follow. It stays quick with a full table, wherever the asker stands.
 - The table holds 100,000 players, and one address may add 500 names a day, counted since the server started. A name counts while it's being saved, and afterward only if it was added or may have been. Past either limit, or if the disk fails, a round is still scored, and the player is told that it wasn't saved, or may not have been.
-- A verdict is sent before its round is saved, and the round is saved even if the player has left. The line about the save follows, so while the disk hangs, that line and the connection's later commands wait.
+- A verdict is sent before its round is saved, and the round is saved even if the player has left. The line about the save follows, so while the disk hangs, that line and the connection's later commands wait, for as long as it takes.
 - The server takes as many connections as fit in half of its memory, at 160 KB each, and in three quarters of its file descriptors. A newcomer is then told that it's full, unless there's a connection to drop that has sent nothing.
-- A connection is closed after 30 minutes of silence, a minute of not reading a reply that's held up, a line of over 1,024 bytes, or an unknown command before its first valid one. Blank lines are ignored.
+- A connection is closed after 30 minutes of silence, a minute of not reading a reply that's held up, a line of over 1,024 bytes, or an unknown command before its first valid one. Blank lines are ignored. So is a last line with no line ending, since it may be a guess that was cut short.

@@ -675,6 +675,19 @@ test "a line of 1,024 bytes is read, and a longer one ends the connection" {
   })
 }
 
+test "a last line with no line ending isn't a guess" {
+  with_server(() => {
+    connect("zed")
+    _ = send("zed", "play zed")
+    expect write_bytes("zed", "12:00", 1s).bytes().is_empty()
+    close("zed")
+    wait(10s)
+
+    connect("reader")
+    expect send("reader", "best zed") == "zed has no rounds yet."
+  })
+}
+
 test "a player may think for half an hour" {
   with_server(() => {
     connect("ann")
