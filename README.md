@@ -41,7 +41,7 @@ Equal totals share a place, so places may run 1, 1, 3. Whoever reached the total
 ## What's proved
 **Secrets**
 - A round keeps nothing of its satellite but the sightings and the answer, and the puzzle that you read depends on the satellite only through the sightings (src/secrecy.stet).
-- Apart from the goodbye when it's cut off, a connection is sent nothing but fixed words, and the replies that were made for `play`, a guess, `best`, `top` or a mistake. The reply to `best` comes from the table alone, and not from the open round.
+- Apart from the goodbye when it's cut off, a connection is sent nothing but fixed words, and the replies that were made for `play`, a guess, `best`, `top` or a mistake. The replies to `best` and `top` come from the table alone, and not from the open round.
 - These proofs say nothing of how long a reply takes, or of a panic's message, which is logged.
 
 **The puzzle**
@@ -57,10 +57,16 @@ Equal totals share a place, so places may run 1, 1, 3. Whoever reached the total
 - The reply to a guess gives that round's answer, your guess, its error and its score.
 
 **Best rounds** (these assume that the library's store works)
-- A guess records its own error and the date, once, under the name that you played as, and recording it changes nobody else's rounds. That's tried even if the verdict can't be sent, unless your address is out of names.
+- A guess records its own error and the date, once, under the name that you played as. That's tried even if the verdict can't be sent, unless your address is out of names. That nothing else is added to your own rounds along with it is only tested.
+- The change that saves a round leaves every other player's best rounds and total as they were, whichever methods it calls. No saved change edits two players, which the store also checks each time.
 - A name only counts toward your address's limit if it was added, or you were told that it may have been. Whether a failed save gets "couldn't be saved" or "may not have been saved" is only tested.
 - You're only told that a round is among your best once the store has saved it in that place, and only told that it isn't if you have five that are as good. The wording of those messages is only tested.
 - A player's best rounds are in order. No saved change makes them worse, or removes one unless better rounds leave no room for it. The store also checks those two rules at each change.
+
+**The leaders** (these assume the same)
+- No saved change lowers a player's total. One that leaves the total as it was leaves their turn among equals as it was too.
+- A player who reaches a new total gets a later turn than any that was given out before. The store also checks these rules at each change.
+- Adding up a total, listing the players by total and turn, and counting their places are only tested.
 
 The compiler also enforces that:
 - Only src/orbit.stet can look at the elements, which are sealed, and a satellite is only drawn by code that can't send or log anything.
@@ -74,7 +80,9 @@ That a satellite rises often enough for a round. A failure would end just that c
 - The rise times, against a separate model that watches the sky each second.
 - That each element is drawn anew, evenly over its whole range and apart from the others, and that cutoffs are spread over the year.
 - That each command gets its reply, by comparing two connections with a plain model of the game. The built server's replies also have to match fixed patterns.
-- Reading commands, writing times, the score's exact formula, the goodbye messages, and listing the best rounds and the leaders.
+- Reading commands, writing times, the score's exact formula, the goodbye messages, and listing the best rounds.
+- That `top` has the right order, places and row of your own, against a plain model, with restarts and a clock that's set back. It also has to stay quick with a full table.
+- That data from before turns were numbered opens in its old order, and keeps it.
 - The limits on names, from several addresses, with rounds that end at once, and with a disk that fails.
 - That a verdict arrives while the disk hangs.
 - That clients who never read their replies can't use up the server's memory.
