@@ -22,7 +22,7 @@
 - A name has 1 to 20 letters (a to z), digits, `-` or `_`. Case is ignored in names and commands.
 - Anyone may play under any name, for now.
 - Between equal rounds, the earlier stays ahead. Dates are in UTC.
-- Among equal totals, whoever reached that total first is listed first, whatever the clock says. A round that leaves a total as it was leaves the order as it was, even if it's kept among the best. Players who were saved before arrivals were numbered, and whose totals haven't changed since, come first among their equals, in the order that they had then.
+- Among equal totals, whoever reached that total first is listed first, whatever the clock says. A round that leaves a total as it was leaves the order as it was, even if it's kept among the best. Players who were saved before the server kept track of that, and whose totals haven't changed since, come first among their equals, in the order that they had then.
 - `top` lists ten players at most. If the connection's name has rounds and isn't among them, a line of `...` and that player's own row follow. It stays quick with a full table, wherever the asker stands.
 - The table holds 100,000 players, and one address may add 500 names a day, counted since the server started. A name counts while it's being saved, and afterward only if it was added or may have been. Past either limit, or if the disk fails, a round is still scored, and the player is told that it wasn't saved, or may not have been.
 - A verdict is sent before its round is saved, and the round is saved even if the player has left. The line about the save follows, so while the disk hangs, that line and the connection's later commands wait, for as long as it takes.

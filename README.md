@@ -64,6 +64,8 @@ Equal totals share a place, so places may run 1, 1, 3. Whoever reached the total
 - A player's best rounds are in order. No saved change makes them worse, or removes one unless better rounds leave no room for it. The store also checks those two rules at each change.
 
 **The leaders** (these assume the same)
+
+Equal totals are listed by turn, which says when each player reached the total.
 - No saved change lowers a player's total. One that leaves the total as it was leaves their turn among equals as it was too.
 - A player who reaches a new total gets a later turn than any that was given out before. The store also checks these rules at each change.
 - Adding up a total, listing the players by total and turn, and counting their places are only tested.

@@ -89,6 +89,8 @@ proof fn better_rounds_never_total_less(later: [PlayedRound], earlier: [PlayedRo
     >= earlier.sum(played => scoring.score(played.minutes_off))
 
   if earlier.is_empty() { return }
+
+  // The first round scores at least as much, and so do the rest together.
   scoring.score_never_rises_with_the_error(later[0].minutes_off, earlier[0].minutes_off)
   better_rounds_never_total_less(later[1..], earlier[1..])
 }
