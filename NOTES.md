@@ -1,30 +1,48 @@
 # Notes
 
+## Open questions
+- Should the owner be able to end a contest early? A contest keeps its closing time, so one that opens while the clock is wrongly years ahead stays open for those years once the clock is put right.
+
 ## Rules that must always hold
-1. Nobody is ever shown a satellite's period, phase or inclination, or the observer's latitude, in a reply or in the log.
+1. Nobody is ever shown a satellite's period, phase or inclination, or the observer's latitude, in a reply or in the log, and they're never saved.
 2. My error is how far I was from the true rise, in whole minutes with a half rounded up, whether I was early or late.
 3. A worse guess never scores more, and no score is negative.
 4. The sightings are in strictly increasing order, and all come before the cutoff.
 5. The puzzle is honest: the sightings are the satellite's last rises, with none left out, and I'm scored against its very next one.
-6. I get one guess at a round, and nobody sees the answer before guessing.
+6. I get one guess at a round, and nobody sees the answer while it can still be guessed.
 7. Once I'm told that a round is among my best, only a better round of mine can push it out.
 8. My place is one more than the number of players with a higher total.
 9. A round under my name never moves me down the leaders' table, whoever plays it.
 10. A round changes nobody's best rounds or total but those of the name that it was played under.
+11. Until a contest closes, only its puzzles give any hint of its answers.
+12. Only someone with my key can guess for me in a contest, once for each satellite. A guess that I'm told is in is counted, even after a crash.
+13. Everyone in a contest gets the same puzzles, and is scored against the same rises.
+14. A contest keeps its puzzles, guesses and closing time through a restart. Once closed it never reopens, even if the clock is set back.
+15. My key is never logged, or saved in a form that would let someone log in.
+16. Registering and contests don't change `best` or `top`.
 
 ## Other rules
 - An orbit is a circle around a planet with the Earth's size, mass and spin. Its period is 95 to 180 minutes, and its inclination 25° to 100°. The observer's latitude, north or south, is at most the inclination, and at most 65°.
 - A rise is the first whole second at which the satellite is above a flat horizon, by day or night. A rise right at the cutoff is the answer.
 - The cutoff is a whole minute on one of days 8 to 365. A guess may be on any day from 1 to 9999, even before the cutoff, and may start with the word `guess`.
-- Sightings are exact to the second, and working out the orbit from them is fair play. The true rise is shown once the guess is in.
+- Sightings are exact to the second, and working out the orbit from them is fair play. In a round from `play`, the true rise is shown once the guess is in.
 - Rounds are unlimited, and free to skip.
 - A mistyped time isn't a guess. Starting another round or disconnecting drops the open round, with no score and no answer shown.
-- A name has 1 to 20 letters (a to z), digits, `-` or `_`. Case is ignored in names and commands.
-- Anyone may play under any name, for now.
+- A name has 1 to 20 letters (a to z), digits, `-` or `_`. Case is ignored in names, keys and commands.
+- Anyone may `play` under any name, even a registered one, and `results` then shows that name's guesses.
 - Between equal rounds, the earlier stays ahead. Dates are in UTC.
 - Among equal totals, whoever reached that total first is listed first, whatever the clock says. A round that leaves a total as it was leaves the order as it was, even if it's kept among the best. Players who were saved before the server kept track of that, and whose totals haven't changed since, come first among their equals, in the order that they had then.
 - `top` lists ten players at most. If the connection's name has rounds and isn't among them, a line of `...` and that player's own row follow. It stays quick with a full table, wherever the asker stands.
 - The table holds 100,000 players, and one address may add 500 names a day, counted since the server started. A name counts while it's being saved, and afterward only if it was added or may have been. Past either limit, or if the disk fails, a round is still scored, and the player is told that it wasn't saved, or may not have been.
+- Each registration is one of its address's 500 names, even if the name has rounds. A registered name is one of the 100,000 players, so its first round counts toward neither limit. Past either limit, a registration is refused.
+- A registration that may not have been saved shows its key, but doesn't log in.
+- Logging in drops the open round or contest satellite. `play` with no name, or with the login's own, stays logged in.
+- A refused `register`, `login` or `contest` leaves the open round open, and so does a `contest` that only gives a saved guess or says that all five are in.
+- A contest guess ends the open satellite, whether it's taken or refused. If the disk fails, the satellite stays open, so the guess can be typed again.
+- A contest guess is late if its turn to be saved comes at or after the closing time.
+- The first contest opens when the server starts. Each closes at the first closing time after it opened, so none are held while the server is stopped.
+- A contest is only closed once that's saved. If the disk fails at the closing time, `contest` and `results` say so, and no guess is taken, until it works again. If it hangs, they wait.
+- Among equal totals in a contest, whoever's last guess was saved first is listed first, even if that guess scored nothing.
 - A verdict is sent before its round is saved, and the round is saved even if the player has left. The line about the save follows, so while the disk hangs, that line and the connection's later commands wait, for as long as it takes.
 - The server takes as many connections as fit in half of its memory, at 160 KB each, and in three quarters of its file descriptors. A newcomer is then told that it's full, unless there's a connection to drop that has sent nothing.
 - A connection is closed after 30 minutes of silence, a minute of not reading a reply that's held up, a line of over 1,024 bytes, or an unknown command before its first valid one. Blank lines are ignored. So is a last line with no line ending, since it may be a guess that was cut short.
