@@ -4,45 +4,14 @@ import server/scenarios {
   checkpoint, close, move_clock, power_loss, send_sigterm, set_disk_fault, start, wait, write_bytes,
   write_bytes_until, write_file,
 }
+import ./client {
+  connect, expect_top_before_and_after_a_restart, play_off_by, receive, restart_and_reconnect, send,
+  times_in, top_rows, top_rows_for, with_server,
+}
 import ./clock { SkyTime }
 import ./replies
 
 with scenarios
-
-fn with_server(scenario: fn()) {
-  scenarios.run(main, settings: ["--listen", "127.0.0.1:8090"], scenario)
-}
-
-// Returns what arrives on the named connection within a second, without the last line ending.
-fn receive(connection: Str) -> Text {
-  write_bytes(connection, "", 1s).bytes().utf8_lossy().trim_end()
-}
-
-fn connect(connection: Str) { expect receive(connection) == replies.welcome }
-
-// Sends a line, and returns the reply, which is empty if there wasn't one. After a verdict, it
-// waits for the news of the save too.
-fn send(connection: Str, line: Str) -> Text {
-  reply = write_bytes_until(connection, "{line}\r\n", 10s, so_far => {
-    not so_far.bytes().contains("It rose on") or so_far.bytes().contains(replies.play_again)
-  })
-
-  reply.bytes().utf8_lossy().trim_end()
-}
-
-// Returns every time in a reply, in order.
-fn times_in(reply: Str) -> List<SkyTime> {
-  words = reply.words().map(word => word.trim_chars(ascii_set(".,")))
-  var times = List<SkyTime>()
-  for index, word in words {
-    if word != "day" { continue }
-    day = clock.parse_day(words[index + 1]) else panic("a day should follow")
-    time = clock.parse_time_of_day(words[index + 2]) else panic("a time should follow")
-    times.push(clock.on_day(day, time))
-  }
-
-  times
-}
 
 test "each round lists ten new sightings in order, and then a later cutoff" {
   with_server(() => {
@@ -188,30 +157,6 @@ test "the leaders are listed best first, even after a restart" {
   })
 }
 
-// Plays a round with a guess that's this many minutes late, and returns the verdict. The round's
-// five draws are fixed, so that its answer is known.
-fn play_off_by(connection: Str, name: Str, minutes: Size) -> Text {
-  for _ in 0..5 { Random.below.answer_next(0) }
-  _ = send(connection, "play {name}")
-  rise = times_in("day 8 11:44:07")[0]
-  verdict = send(connection, clock.show(rise + 60 * minutes))
-  expect times_in(verdict)[0] == rise
-  verdict
-}
-
-// Returns the lines under the heading of `top`, with their words one space apart.
-fn top_rows(connection: Str) -> List<Text> {
-  send(connection, "top").lines()[1..].map(line => line.words().list().join(" "))
-}
-
-fn top_rows_for(name: Str) -> List<Text> {
-  connect("asker")
-  _ = send("asker", "play {name}")
-  rows = top_rows("asker")
-  close("asker")
-  rows
-}
-
 test "ten perfect totals share first place with an eleventh, and hide nobody's own place" {
   with_server(() => {
     connect("client")
@@ -225,18 +170,6 @@ test "ten perfect totals share first place with an eleventh, and hide nobody's o
     expect top_rows_for("p10") == leaders + ["...", "1. p10 5000"]
     expect top_rows_for("ann") == leaders + ["...", "12. ann 500"]
   })
-}
-
-fn restart_and_reconnect(connection: Str) {
-  close(connection)
-  start([])
-  connect(connection)
-}
-
-fn expect_top_before_and_after_a_restart(expected: [Text]) {
-  expect top_rows("client") == expected
-  restart_and_reconnect("client")
-  expect top_rows("client") == expected
 }
 
 test "ties keep their order as the table fills, and a round only counts for its own name" {

@@ -1,0 +1,76 @@
+// Helpers for the tests that run the real main, and talk to it as a player would.
+import server/scenarios { close, start, write_bytes, write_bytes_until }
+import ./clock { SkyTime }
+import ./main
+import ./replies
+
+pub fn with_server(scenario: fn()) {
+  scenarios.run(main.main, settings: ["--listen", "127.0.0.1:8090"], scenario)
+}
+
+// Returns what arrives on the named connection within a second, without the last line ending.
+pub fn receive(connection: Str) -> Text {
+  write_bytes(connection, "", 1s).bytes().utf8_lossy().trim_end()
+}
+
+pub fn connect(connection: Str) { expect receive(connection) == replies.welcome }
+
+// Sends a line, and returns the reply, which is empty if there wasn't one. After a verdict, it
+// waits for the news of the save too.
+pub fn send(connection: Str, line: Str) -> Text {
+  reply = write_bytes_until(connection, "{line}\r\n", 10s, so_far => {
+    not so_far.bytes().contains("It rose on") or so_far.bytes().contains(replies.play_again)
+  })
+
+  reply.bytes().utf8_lossy().trim_end()
+}
+
+// Returns every time in a reply, in order.
+pub fn times_in(reply: Str) -> List<SkyTime> {
+  words = reply.words().map(word => word.trim_chars(ascii_set(".,")))
+  var times = List<SkyTime>()
+  for index, word in words {
+    if word != "day" { continue }
+    day = clock.parse_day(words[index + 1]) else panic("a day should follow")
+    time = clock.parse_time_of_day(words[index + 2]) else panic("a time should follow")
+    times.push(clock.on_day(day, time))
+  }
+
+  times
+}
+
+// Plays a round with a guess that's this many minutes late, and returns the verdict. The round's
+// five draws are fixed, so that its answer is known.
+pub fn play_off_by(connection: Str, name: Str, minutes: Size) -> Text {
+  for _ in 0..5 { Random.below.answer_next(0) }
+  _ = send(connection, "play {name}")
+  rise = times_in("day 8 11:44:07")[0]
+  verdict = send(connection, clock.show(rise + 60 * minutes))
+  expect times_in(verdict)[0] == rise
+  verdict
+}
+
+// Returns the lines under the heading of `top`, with their words one space apart.
+pub fn top_rows(connection: Str) -> List<Text> {
+  send(connection, "top").lines()[1..].map(line => line.words().list().join(" "))
+}
+
+pub fn top_rows_for(name: Str) -> List<Text> {
+  connect("asker")
+  _ = send("asker", "play {name}")
+  rows = top_rows("asker")
+  close("asker")
+  rows
+}
+
+pub fn restart_and_reconnect(connection: Str) {
+  close(connection)
+  start([])
+  connect(connection)
+}
+
+pub fn expect_top_before_and_after_a_restart(expected: [Text]) {
+  expect top_rows("client") == expected
+  restart_and_reconnect("client")
+  expect top_rows("client") == expected
+}
