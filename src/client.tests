@@ -74,3 +74,18 @@ pub fn expect_top_before_and_after_a_restart(expected: [Text]) {
   restart_and_reconnect("client")
   expect top_rows("client") == expected
 }
+
+// Returns the key that a reply shows, if there's one.
+pub fn key_in(reply: Str) -> Text? { copy (try reply.cut_text("Your key is ").1).cut('\n').0 }
+
+// Registers on a new connection that has the same name, and returns the key.
+pub fn register(name: Str) -> Text {
+  connect(name)
+  reply = send(name, "register {name}")
+  expect reply.starts_with("You're registered and logged in as {name}.")
+  key_in(reply) else panic("a registration shows its key")
+}
+
+pub fn can_log_in(connection: Str, name: Str, key: Str) -> Bool {
+  send(connection, "login {name} {key}") == "You're logged in as {name}."
+}

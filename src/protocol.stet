@@ -1,14 +1,24 @@
 // Parses a line into a command.
 must not panic
 
+import ./accounts { Key }
 import ./clock { SkyTime, TimeOfDay }
 import ./player { Name }
 
 pub type Guess = exact(SkyTime) | after_cutoff(TimeOfDay)
 
-pub type Command = play(Name?) | guess(Guess) | best(Name?) | top | help | quit | blank
+pub type Command =
+  | play(Name?)
+  | guess(Guess)
+  | best(Name?)
+  | top
+  | register(Name)
+  | login(Name, Key)
+  | help
+  | quit
+  | blank
 
-pub type Mistake = unknown_command | bad_name | bad_time
+pub type Mistake = unknown_command | bad_name | bad_time | bad_login
 
 pub fn parse(line: [u8]) -> Command {
   text = (line.utf8() else fail Mistake.unknown_command).lower_ascii()
@@ -19,7 +29,10 @@ pub fn parse(line: [u8]) -> Command {
     ["play", name] => :play(parse_name(name))
     ["best"] => :best(none)
     ["best", name] => :best(parse_name(name))
-    ["play" | "best", ..] => fail Mistake.bad_name
+    ["register", name] => :register(parse_name(name))
+    ["play" | "best" | "register", ..] => fail Mistake.bad_name
+    ["login", name, key] => :login(parse_name(name), Key(key))
+    ["login", ..] => fail Mistake.bad_login
     ["top"] => :top
     ["help"] => :help
     ["quit"] => :quit

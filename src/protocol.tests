@@ -16,3 +16,11 @@ test "a name has at most 20 plain characters" {
   expect parse("play {"a".repeat(20)}") is :play(_)
   expect parse(each("play {"a".repeat(21)}", "play ann lee", "play zoë")) fails Mistake.bad_name
 }
+
+expect parse("Register Ann") == :register("ann")
+expect parse("login Ann AbC123") == :login("ann", Key("abc123"))
+
+test "registering takes a name, and logging in takes a name and a key" {
+  expect parse(each("register", "register ann lee", "login b! abc")) fails Mistake.bad_name
+  expect parse(each("login", "login ann", "login ann abc def")) fails Mistake.bad_login
+}

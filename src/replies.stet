@@ -1,5 +1,6 @@
 // The words that players read. A reply has no line ending after its last line.
 import time
+import ./accounts { Key, LoginRefusal }
 import ./clock
 import ./player { Name, PlayedRound, max_name_size, rounds_kept }
 import ./protocol { Mistake }
@@ -13,13 +14,15 @@ pub const welcome = """
   """
 
 pub const help = """
-  play [NAME]    start a round (your name is only needed the first time)
-  14:05          guess the next rise, as HH:MM or HH:MM:SS: the first such time from the cutoff on
-  day 12 14:05   guess a time on a given day
-  best [NAME]    show your best rounds, or another player's
-  top            show the leading players
-  help           show this list
-  quit           leave
+  play [NAME]     start a round (your name is only needed the first time)
+  14:05           guess the next rise, as HH:MM or HH:MM:SS: the first such time from the cutoff on
+  day 12 14:05    guess a time on a given day
+  best [NAME]     show your best rounds, or another player's
+  top             show the leading players
+  register NAME   claim a name for the contest, and get its key
+  login NAME KEY  log in with that key
+  help            show this list
+  quit            leave
   """
 
 pub const farewell = "Clear skies!"
@@ -35,6 +38,7 @@ pub fn mistake(kind: Mistake) -> Text {
     :unknown_command => "That isn't a command. Type 'help' for the list."
     :bad_name => "A name is one word of 1 to {max_name_size} letters (a to z), digits, - or _."
     :bad_time => "Write a time as 14:05, 14:05:30 or day 12 14:05."
+    :bad_login => "To log in, type 'login', your name and your key."
   }
 }
 
@@ -103,6 +107,35 @@ pub const too_many_names =
 pub const not_saved = "Sorry, this round couldn't be saved."
 pub const maybe_saved = "Sorry, this round may not have been saved. Type 'best' to check."
 pub const play_again = "Type 'play' for another satellite."
+
+pub fn registered(name: Name, key: Key) -> Text {
+  "You're registered and logged in as {name}. {show_key(name, key)}"
+}
+
+pub fn maybe_registered(name: Name, key: Key) -> Text {
+  "Sorry, this registration may not have been saved. Log in to check. {show_key(name, key)}"
+}
+
+fn show_key(name: Name, key: Key) -> Text {
+  "Your key is {key.expose()}\n"
+    + "Keep it safe, since it won't be shown again. To log in, type 'login {name}' and the key."
+}
+
+pub const not_registered = "Sorry, this registration wasn't saved. Try again later."
+pub const name_taken = "That name is already registered. If it's yours, log in with its key."
+pub const no_room_to_register = "The table has no room for new players, so you can't register."
+
+pub const too_many_registrations =
+  "Your address has added too many names today, so you can't register another."
+
+pub fn logged_in(name: Name) -> Text { "You're logged in as {name}." }
+
+pub fn login_refusal(reason: LoginRefusal) -> Text {
+  match reason {
+    :not_registered => "That name isn't registered. Type 'register' and the name to claim it."
+    :wrong_key => "That's the wrong key for that name."
+  }
+}
 
 pub fn best_rounds(name: Name, rounds: [PlayedRound]) -> Text {
   if rounds.is_empty() { return "{name} has no rounds yet." }

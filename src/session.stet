@@ -2,6 +2,7 @@
 import server/rate
 import server/rules
 import server/saved_state
+import ./accounts { Key, Login }
 import ./allowance
 import ./player { Name, PlayedRound }
 import ./protocol { Guess }
@@ -10,14 +11,20 @@ import ./round { Puzzle, Round, Verdict }
 import ./state { Recorded, State, database }
 
 // `source` stands for the client's address.
-pub type Session { source: u64, name: Name? = none, open_round: Round? = none }
+pub type Session {
+  source: u64,
+  name: Name? = none,
+  login: Login? = none,
+  open_round: Round? = none,
+}
+  claim if @login is some(login) { @name == login.name }
   claim if @open_round is not none { @name is not none }
 
 pub fn Session.new(source: u64) -> Session { Session { source } }
 
 pub spec fn Session.open_puzzle(self) -> Puzzle? { @open_round?.puzzle }
 
-// Starts a round, and drops any that's still open.
+// Starts a round, and drops any that's still open. Playing under another name logs out.
 pub fn Session.play(edit self, new_name: Name?) -> Text {
   claim @name == (new_name else old @name)
 
@@ -28,7 +35,11 @@ pub fn Session.play(edit self, new_name: Name?) -> Text {
     none => result == replies.no_name and @name is none
   }
 
-  if new_name is some(name) { @name = name }
+  if new_name is some(name) and name != @name {
+    @name = name
+    @login = none
+  }
+
   if @name is none { return replies.no_name }
 
   new_round = round.random_round()
@@ -117,6 +128,44 @@ pub fn Session.save_round(self, take finished: Finished) -> Text {
 
   if outcome is :added_name and take hold is some(held) { held.spend() }
   replies.recorded(outcome)
+}
+
+// Waits until the registration is on disk, and then logs in.
+pub fn Session.register(edit self, name: Name) -> Text {
+  hold = allowance.hold_name(@source) else return replies.too_many_registrations
+  key = accounts.random_key()
+  outcome = database.change(rules.no_caller(), (state, _) => state.register(name, key)) catch e {
+    Log.line("can't save a registration: {e}")
+    if e.had_no_effect() { return replies.not_registered }
+
+    hold.spend()
+    return replies.maybe_registered(name, key)
+  }
+
+  match outcome {
+    :name_taken => replies.name_taken
+    :table_full => replies.no_room_to_register
+    :registered(login) => {
+      hold.spend()
+      @switch_to(login)
+      replies.registered(name, key)
+    }
+  }
+}
+
+pub fn Session.log_in(edit self, name: Name, key: Key) -> Text {
+  login = database.state().accounts.log_in(name, key) catch reason {
+    return replies.login_refusal(reason)
+  }
+
+  @switch_to(login)
+  replies.logged_in(name)
+}
+
+fn Session.switch_to(edit self, login: Login) {
+  @name = login.name
+  @login = login
+  @open_round = none
 }
 
 pub fn Session.best_rounds(self, asked_for: Name?) -> Text {

@@ -1,6 +1,7 @@
-// The saved data, which is the table of each player's best rounds.
+// The saved data: each player's best rounds, and the registered names.
 import server/saved_state
 import server/store
+import ./accounts { Accounts, Key, Login }
 import ./player { Name, PlayedRound, Player, rounds_kept }
 
 const max_players = 100_000
@@ -18,9 +19,11 @@ PlayerIndexes is store.Indexes<Name, Player> {
 }
 
 pub type State {
+  // A registered name has a row here even before it has rounds, which keeps its room in the table.
   players: store.Table<Name, Player, store.InMemory, PlayerIndexes> =
     store.Table(max_rows: max_players),
   last_number: Size = 0,  // No player's arrival has a higher number.
+  pub readonly accounts: Accounts = Accounts.new(),
 }
 
 pub State is store.Tables
@@ -60,8 +63,8 @@ pub State is saved_state.Stored {
 
     arrives_last = after.last_number >= before.last_number
       and after.players.all_changes(before.players, (_, was, now) => {
-        now is none
-          or now?.total_score() == was?.total_score()
+        now?.arrival() is none
+          or (was?.arrival() is not none and now?.total_score() == was?.total_score())
           or (now?.arrival() is some(arrival)
             and before.last_number < arrival.number <= after.last_number)
       })
@@ -77,12 +80,16 @@ pub State is saved_state.Stored {
 
     kept_one_player = tx.keeps_rule("a change edits one player at most", one_player)
     proved require kept_one_player
+
+    keys_stay = after.accounts.has_kept_every_key(before.accounts)
+    kept_keys_stay = tx.keeps_rule("a name's key never changes", keys_stay)
+    proved require kept_keys_stay
   }
 }
 
 // What became of a finished round.
 pub type Recorded =
-  | added_name         // It's the name's first round, and so its best.
+  | added_name         // The name is new, so the round is its best.
   | kept(place: Size)  // The place is its index among the best rounds.
   | not_among_best
   | table_full
@@ -119,6 +126,17 @@ pub fn State.record(edit self, name: Name, played: PlayedRound) -> Recorded {
   if is_new { :added_name } else { :kept(place) }
 }
 
+pub type Registration = registered(Login) | name_taken | table_full
+
+pub fn State.register(edit self, name: Name, key: Key) -> Registration {
+  is_new = not @players.has(name)
+  if is_new and @players.size() >= max_players { return :table_full }
+
+  login = @accounts.register(name, key) else return :name_taken
+  if is_new { @players.insert(name, Player.new()) }
+  :registered(login)
+}
+
 pub spec fn State.has_same_players_except(self, earlier: State, name: Name) -> Bool {
   every other: Name {
     if other != name { identical(@players.row(other), earlier.players.row(other)) }
@@ -139,6 +157,7 @@ pub fn State.leaders(self, asker: Name?) -> Leaders {
   listed = first_rows.map(((name, holder)) => @standing(name, holder))
   if asker is some(name)
       and @players.get(name) is some(holder)
+      and not holder.best.is_empty()
       and not listed.any(leader => leader.name == name) {
     return Leaders { listed, own: @standing(name, holder) }
   }

@@ -109,3 +109,31 @@ test "ties go by the order of the rounds, even if the clock stood still or went 
 
   expect state.leaders(none).listed.map(leader => leader.name).join(" ") == "zed cy bo ann"
 }
+
+test "a registered name takes one place in the table, with or without rounds" {
+  set_time_limit(120s)
+  var state = State {}
+  for number in 1..max_players { _ = state.record("{number}", missed_by(5)) }
+
+  key = Key("0123456789abcdef")
+  expect state.register("ann", key) is :registered(_)
+  expect state.register("bo", key) is :table_full
+  expect state.accounts.log_in("bo", key) fails :not_registered
+  expect state.record("bo", missed_by(0)) == :table_full
+
+  expect state.register("7", key) is :registered(_)
+  expect state.best_rounds("7") == [missed_by(5)]
+  expect state.record("ann", missed_by(0)) == :kept(0)
+}
+
+test "a registered name joins the leaders with its first round, even one that scores nothing" {
+  key = Key("0123456789abcdef")
+  expect is_allowed(state => { _ = state.register("bo", key) })
+
+  var state = State {}
+  _ = state.register("ann", key)
+  expect state.leaders("ann") == Leaders { listed: [], own: none }
+
+  for name in ["bo", "ann"] { _ = state.record(name, missed_by(20_000)) }
+  expect state.leaders("ann").listed.map(leader => leader.name) == ["bo", "ann"]
+}

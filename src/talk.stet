@@ -41,6 +41,8 @@ pub fn handle_connection(edit connection: listener.Connection) {
       or (last Round.judge returned verdict and is_line(bytes, replies.verdict(verdict)))
       or (last Session.save_round returned note and is_line(bytes, "{note} {replies.play_again}"))
       or (last Session.best_rounds returned reply and is_line(bytes, reply))
+      or (last Session.register returned reply and is_line(bytes, reply))
+      or (last Session.log_in returned reply and is_line(bytes, reply))
   }
 
   claim never uses network except [
@@ -50,16 +52,17 @@ pub fn handle_connection(edit connection: listener.Connection) {
     listener.Connection.source,
   ]
 
-  // It only logs when a finished round can't be saved, apart from the listener's own notices.
+  // It only logs when something can't be saved, apart from the listener's own notices.
   claim never uses Log except [
     Session.save_round,
+    Session.register,
     listener.Connection.send,
     listener.Connection.read_line,
   ]
   claim never uses Stdout
 
-  // Finishing a round is the only way to change the table.
-  claim never uses saved_state.Database.change except [Session.save_round]
+  // These are the only ways to change what's saved.
+  claim never uses saved_state.Database.change except [Session.save_round, Session.register]
 
   connection.send("{replies.welcome}\n")
   var visit = Session.new(connection.source()), has_sent_command = false
@@ -90,6 +93,11 @@ pub fn handle_connection(edit connection: listener.Connection) {
         none => replies.no_round
       }
       :best(name) => visit.best_rounds(name)
+      :login(name, key) => visit.log_in(name, key)
+      :register(name) => {
+        connection.flush()  // Earlier replies shouldn't be held back while this waits for the disk.
+        visit.register(name)
+      }
     }
 
     has_sent_command = true

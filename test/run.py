@@ -124,6 +124,18 @@ def check_that_each_address_has_its_own_names():
     assert is_added("pupil-500", "127.0.0.3")
 
 
+def is_registered(name, source):
+    with Client(source) as client:
+        reply = client.ask(f"register {name}", 1)
+    assert re.search(r"Your key is [a-z0-9]{16}$|too many names", reply), reply
+    return "Your key is" in reply
+
+
+def check_that_each_address_can_register_500_names():
+    assert [n for n in range(501) if not is_registered(f"member-{n}", "127.0.0.4")] == [500]
+    assert is_registered("member-500", "127.0.0.5")
+
+
 with running_server():
     names = [f"player-{number}" for number in range(100)]
     with ThreadPoolExecutor(len(names)) as players:
@@ -137,6 +149,7 @@ with running_server():
 
     check_that_a_flood_of_rounds_holds_nobody_up()
     check_that_each_address_has_its_own_names()
+    check_that_each_address_can_register_500_names()
 
 with running_server():
     check_leaders(results)

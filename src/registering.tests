@@ -1,0 +1,130 @@
+// These tests register and log in on the real main.
+import tasks
+import server/scenarios {
+  checkpoint, count_writes_containing, power_loss, set_disk_fault, start, wait,
+}
+import ./client { can_log_in, connect, key_in, play_off_by, register, send, top_rows, with_server }
+import ./replies
+
+with scenarios
+
+test "a name is registered once, and its key logs in, even after a power failure" {
+  with_server(() => {
+    key = register("ann")
+    power_loss()
+    start([])
+    connect("other")
+    expect send("other", "register ANN") == replies.name_taken
+    expect send("other", "login ann 0123456789abcdef") == replies.login_refusal(:wrong_key)
+    expect send("other", "login bo {key}") == replies.login_refusal(:not_registered)
+    expect send("other", "best") == replies.no_name
+
+    expect can_log_in("other", "ann", key.upper_ascii())
+    expect send("other", "best") == "ann has no rounds yet."
+    expect send("other", "top") == "Nobody has finished a round yet."
+  })
+}
+
+test "logging in drops the open round, and a refusal leaves it" {
+  with_server(() => {
+    key = register("ann")
+    _ = send("ann", "play bo")
+    for line in ["register ann", "login ann wrong", "login ann"] { _ = send("ann", line) }
+    expect send("ann", "12:00").starts_with("It rose on")
+    expect send("ann", "best").starts_with("The best rounds of bo:")
+
+    for line in ["login ann {key}", "register bo"] {
+      _ = send("ann", "play")
+      _ = send("ann", line)
+      expect send("ann", "12:00") == replies.no_round
+    }
+  })
+}
+
+test "registering leaves the best rounds and the leaders alone, and anyone can still play" {
+  with_server(() => {
+    connect("stranger")
+    for name in ["ann", "bo"] { _ = play_off_by("stranger", name, 0) }
+    best = send("stranger", "best ann")
+    for name in ["ann", "eve"] { _ = register(name) }
+    expect send("ann", "best") == best and top_rows("eve") == ["1. ann 1000", "1. bo 1000"]
+
+    expect play_off_by("stranger", "eve", 10).contains("That's your best round yet!")
+    expect top_rows("eve") == ["1. ann 1000", "1. bo 1000", "3. eve 500"]
+  })
+}
+
+test "a key is never logged or written to the disk, even when the disk fails" {
+  with_server(() => {
+    since = checkpoint()
+    key = register("annabel")
+    expect can_log_in("annabel", "annabel", key) and not can_log_in("annabel", "bo", key)
+
+    set_disk_fault(:error)
+    unsure_key = key_in(send("annabel", "register bo")) else panic("it may have been saved")
+    expect count_writes_containing("annabel") > 0 and since.was_logged("can't save a registration")
+    for text in [key, unsure_key] {
+      expect count_writes_containing(text) == 0 and since.places_reached(text) == []
+    }
+  })
+}
+
+test "of those who register a name at once, one gets it" {
+  with_server(() => {
+    simulate(only: [], () => {
+      answers = tasks.map_index(3, i => {
+        connect("client-{i}")
+        send("client-{i}", "register ann")
+      })
+
+      [key] = answers.filter_map(reply => key_in(reply)) else panic("there should be one key")
+      expect answers.count(reply => reply == replies.name_taken) == 2
+      expect can_log_in("client-0", "ann", key)
+    })
+  })
+}
+
+test "registrations share an address's 500 names, unless they're refused or surely not saved" {
+  set_time_limit(120s)
+  with_server(() => {
+    connect("school")
+    _ = play_off_by("school", "ann", 0)
+
+    // These two count, although Ann has rounds. Bo's first round doesn't count again.
+    for name in ["ann", "bo"] { expect key_in(send("school", "register {name}")) is not none }
+    _ = play_off_by("school", "bo", 0)
+    expect send("school", "register ann") == replies.name_taken
+
+    set_disk_fault(:full)
+    expect send("school", "register cy") == replies.not_registered
+    set_disk_fault(:error)
+    expect send("school", "register di").contains("may not have been saved")
+    expect send("school", "best").starts_with("The best rounds of bo:")
+    set_disk_fault(:ok)
+    wait(10s)
+
+    for number in 0..496 {
+      expect key_in(send("school", "register p{number}")) is not none
+    }
+
+    expect send("school", "register cy") == replies.too_many_registrations
+    expect play_off_by("school", "cy", 0).contains(replies.too_many_names)
+    expect play_off_by("school", "p0", 0).contains("That's your best round yet!")
+  })
+}
+
+test "whatever fails, what a player is told about registering is true" {
+  with_server(() => {
+    _ = register("ann")
+    reply = simulate(() => send("ann", "register bo"))
+
+    connect("other")
+    if key_in(reply) is some(key) {
+      is_saved = can_log_in("other", "bo", key)
+      expect is_saved or reply.contains("may not have been saved")
+      expect (send("other", "register bo") == replies.name_taken) == is_saved
+    } else if reply == replies.not_registered {
+      expect key_in(send("other", "register bo")) is not none
+    }
+  })
+}
