@@ -1,5 +1,6 @@
 // Helpers for the tests that run the real main, and talk to it as a player would.
-import server/scenarios { close, start, write_bytes, write_bytes_until }
+import time
+import server/scenarios { checkpoint, move_clock, close, start, write_bytes, write_bytes_until }
 import ./clock { SkyTime }
 import ./main
 import ./replies
@@ -88,4 +89,21 @@ pub fn register(name: Str) -> Text {
 
 pub fn can_log_in(connection: Str, name: Str, key: Str) -> Bool {
   send(connection, "login {name} {key}") == "You're logged in as {name}."
+}
+
+// Sets the server's clock to a time in March 2027, such as "01 23:59:00".
+pub fn set_clock(day_and_time: Str) {
+  wanted = time.parse("2027-03-{day_and_time.replace(" ", "T")}Z") else panic("that isn't a time")
+  move_clock(wanted - Moment.from_ms(checkpoint().at))
+}
+
+pub fn start_with_contest_minutes(minutes: Int) {
+  start(["--listen", "127.0.0.1:8090", "--contest-minutes", "{minutes}"])
+}
+
+// Logs in on a new connection that has the same name, in place of one that a restart has ended.
+pub fn log_in_again(name: Str, key: Str) {
+  close(name)
+  connect(name)
+  expect can_log_in(name, name, key)
 }

@@ -568,10 +568,7 @@ test "nothing about a round is logged" {
       expect send("ann", line) != ""
     }
 
-    // The store's own notice, which comes with the first save, is the only line.
-    expect since.log_lines()
-      == ["journal: state wasn't in data, so a new empty one was created there"]
-    expect since.output() == ""
+    expect since.log_lines() == [] and since.output() == ""
   })
 }
 

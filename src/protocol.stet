@@ -3,6 +3,7 @@ must not panic
 
 import ./accounts { Key }
 import ./clock { SkyTime, TimeOfDay }
+import ./contest { SatelliteNumber }
 import ./player { Name }
 
 pub type Guess = exact(SkyTime) | after_cutoff(TimeOfDay)
@@ -14,11 +15,12 @@ pub type Command =
   | top
   | register(Name)
   | login(Name, Key)
+  | contest(SatelliteNumber?)
   | help
   | quit
   | blank
 
-pub type Mistake = unknown_command | bad_name | bad_time | bad_login
+pub type Mistake = unknown_command | bad_name | bad_time | bad_login | bad_satellite
 
 pub fn parse(line: [u8]) -> Command {
   text = (line.utf8() else fail Mistake.unknown_command).lower_ascii()
@@ -33,6 +35,9 @@ pub fn parse(line: [u8]) -> Command {
     ["play" | "best" | "register", ..] => fail Mistake.bad_name
     ["login", name, key] => :login(parse_name(name), Key(key))
     ["login", ..] => fail Mistake.bad_login
+    ["contest"] => :contest(none)
+    ["contest", number] => :contest(parse_satellite(number))
+    ["contest", ..] => fail Mistake.bad_satellite
     ["top"] => :top
     ["help"] => :help
     ["quit"] => :quit
@@ -43,6 +48,11 @@ pub fn parse(line: [u8]) -> Command {
 }
 
 fn parse_name(word: Str) -> Name { Name.of(word) else fail Mistake.bad_name }
+
+fn parse_satellite(word: Str) -> SatelliteNumber {
+  number = word.parse_digits(10) else fail Mistake.bad_satellite
+  SatelliteNumber.of(number) else fail Mistake.bad_satellite
+}
 
 fn parse_guess(words: [Str]) -> Guess {
   match words {

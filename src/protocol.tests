@@ -24,3 +24,9 @@ test "registering takes a name, and logging in takes a name and a key" {
   expect parse(each("register", "register ann lee", "login b! abc")) fails Mistake.bad_name
   expect parse(each("login", "login ann", "login ann abc def")) fails Mistake.bad_login
 }
+
+test "a contest's satellites are numbered 1 to 5" {
+  expect parse("Contest") == :contest(none) and parse("contest 5") == :contest(5)
+  line = each("contest 0", "contest 6", "contest -1", "contest one", "contest 1 2")
+  expect parse(line) fails Mistake.bad_satellite
+}

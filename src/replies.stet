@@ -2,6 +2,7 @@
 import time
 import ./accounts { Key, LoginRefusal }
 import ./clock
+import ./contest { ContestPuzzle, satellite_count }
 import ./player { Name, PlayedRound, max_name_size, rounds_kept }
 import ./protocol { Mistake }
 import ./round { Puzzle, Verdict }
@@ -10,7 +11,7 @@ import ./state { Leaders, Recorded, Standing }
 
 pub const welcome = """
   Welcome to Guess the Rise. There's a satellite up there: can you tell when it will next rise?
-  Type 'play' and your name to begin, or 'help' for the commands.
+  Type 'play' and your name to begin, 'contest' for the contest, or 'help' for the commands.
   """
 
 pub const help = """
@@ -21,6 +22,7 @@ pub const help = """
   top             show the leading players
   register NAME   claim a name for the contest, and get its key
   login NAME KEY  log in with that key
+  contest [1-5]   open a contest satellite: the same five for everyone, and one guess at each
   help            show this list
   quit            leave
   """
@@ -39,14 +41,33 @@ pub fn mistake(kind: Mistake) -> Text {
     :bad_name => "A name is one word of 1 to {max_name_size} letters (a to z), digits, - or _."
     :bad_time => "Write a time as 14:05, 14:05:30 or day 12 14:05."
     :bad_login => "To log in, type 'login', your name and your key."
+    :bad_satellite => "The contest's satellites are numbered 1 to {satellite_count}."
   }
 }
 
 pub fn puzzle(puzzle: Puzzle) -> Text {
-  claim every sighting in puzzle.sightings { result.contains(clock.show(sighting)) }
-  claim result.contains("The cutoff is {clock.show(puzzle.cutoff)}.")
+  claim lists_times_of(result, puzzle)
 
-  var reply = "A new satellite! Its last {puzzle.sightings.size} rises were:"
+  with_sightings("A new satellite! ", puzzle)
+}
+
+pub fn contest_puzzle(opened: ContestPuzzle) -> Text {
+  claim lists_times_of(result, opened.puzzle)
+
+  heading = "Contest satellite {opened.number} of {satellite_count}. "
+    + "Entries close at {show_utc(opened.closes_at)}.\n"
+  with_sightings(heading, opened.puzzle)
+}
+
+spec fn lists_times_of(reply: Str, puzzle: Puzzle) -> Bool {
+  every sighting in puzzle.sightings { reply.contains(clock.show(sighting)) }
+    and reply.contains("The cutoff is {clock.show(puzzle.cutoff)}.")
+}
+
+fn with_sightings(heading: Str, puzzle: Puzzle) -> Text {
+  claim lists_times_of(result, puzzle)
+
+  var reply = "{heading}Its last {puzzle.sightings.size} rises were:"
   for index, sighting in puzzle.sightings {
     invariant every i in 0..index { reply.contains(clock.show(puzzle.sightings[i])) }
 
@@ -135,6 +156,18 @@ pub fn login_refusal(reason: LoginRefusal) -> Text {
     :not_registered => "That name isn't registered. Type 'register' and the name to claim it."
     :wrong_key => "That's the wrong key for that name."
   }
+}
+
+pub const no_login =
+  "The contest needs a login. Type 'register' and a name, or 'login', your name and your key."
+
+pub const contest_unavailable =
+  "Sorry, the next contest is due, but the server can't save that. Try again later."
+
+// Writes a time as "2027-03-02 00:00 UTC".
+fn show_utc(moment: Moment) -> Text {
+  time_of_day = time.time_of_day(moment)
+  "{time.date(moment)} {time_of_day.hour.zero_pad(2)}:{time_of_day.minute.zero_pad(2)} UTC"
 }
 
 pub fn best_rounds(name: Name, rounds: [PlayedRound]) -> Text {

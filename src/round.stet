@@ -3,6 +3,7 @@ part secrecy
 
 must only panic explicitly
 
+import server/store
 import ./clock { SkyTime, TimeOfDay, seconds_per_day }
 import ./orbit { Satellite }
 import ./scoring
@@ -20,7 +21,9 @@ pub type Puzzle { pub readonly sightings: List<SkyTime>, pub readonly cutoff: Cu
   claim every i in 1..@sightings.size { @sightings[i - 1] < @sightings[i] }
   claim every sighting in @sightings { sighting < @cutoff }
 
-// A round can't be copied, and the only way to learn its answer uses it up.
+pub Puzzle is store.Row
+
+// A round can't be copied, and each way to learn its answer uses it up.
 pub unique type Round { pub readonly puzzle: Puzzle, next_rise: SkyTime }
   claim @next_rise >= @puzzle.cutoff
 
@@ -108,3 +111,6 @@ pub fn Round.judge(take self, guess: SkyTime) -> Verdict {
 
   Verdict { guess, rise: @next_rise, minutes_off: scoring.minutes_off(guess, @next_rise) }
 }
+
+// This is for a contest, which saves the answer and judges many guesses against it.
+pub fn Round.into_puzzle_and_answer(take self) -> (Puzzle, SkyTime) { (@puzzle, @next_rise) }

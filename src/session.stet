@@ -4,15 +4,18 @@ import server/rules
 import server/saved_state
 import ./accounts { Key, Login }
 import ./allowance
+import ./contest { ContestMinutes, SatelliteNumber }
 import ./player { Name, PlayedRound }
 import ./protocol { Guess }
 import ./replies
 import ./round { Puzzle, Round, Verdict }
+import ./schedule
 import ./state { Recorded, State, database }
 
 // `source` stands for the client's address.
 pub type Session {
   source: u64,
+  contest_minutes: ContestMinutes,
   name: Name? = none,
   login: Login? = none,
   open_round: Round? = none,
@@ -20,7 +23,9 @@ pub type Session {
   claim if @login is some(login) { @name == login.name }
   claim if @open_round is not none { @name is not none }
 
-pub fn Session.new(source: u64) -> Session { Session { source } }
+pub fn Session.new(source: u64, contest_minutes: ContestMinutes) -> Session {
+  Session { source, contest_minutes }
+}
 
 pub spec fn Session.open_puzzle(self) -> Puzzle? { @open_round?.puzzle }
 
@@ -166,6 +171,15 @@ fn Session.switch_to(edit self, login: Login) {
   @name = login.name
   @login = login
   @open_round = none
+}
+
+// Opens a contest satellite, in place of any open round.
+pub fn Session.contest(edit self, picked: SatelliteNumber?) -> Text {
+  if @login is none { return replies.no_login }
+  schedule.catch_up(@contest_minutes) catch _ { return replies.contest_unavailable }
+
+  @open_round = none
+  replies.contest_puzzle(database.state().contests.puzzle(picked))
 }
 
 pub fn Session.best_rounds(self, asked_for: Name?) -> Text {

@@ -1,7 +1,8 @@
-// The saved data: each player's best rounds, and the registered names.
+// The saved data: each player's best rounds, the registered names and the contests.
 import server/saved_state
 import server/store
 import ./accounts { Accounts, Key, Login }
+import ./contest { Contests }
 import ./player { Name, PlayedRound, Player, rounds_kept }
 
 const max_players = 100_000
@@ -24,6 +25,7 @@ pub type State {
     store.Table(max_rows: max_players),
   last_number: Size = 0,  // No player's arrival has a higher number.
   pub readonly accounts: Accounts = Accounts.new(),
+  pub contests: Contests = Contests.new(),
 }
 
 pub State is store.Tables

@@ -2,9 +2,11 @@
 import net
 import server/listener
 import server/saved_state
+import ./contest { ContestMinutes }
 import ./protocol
 import ./replies
 import ./round { Round }
+import ./schedule
 import ./session { Finished, Session }
 
 const max_line_size = 1_024
@@ -16,7 +18,7 @@ pub const options: listener.Options = listener.Options {
   memory_per_connection: 160 << 10,  // A client that stops reading fills both of its buffers.
 }
 
-pub fn handle_connection(edit connection: listener.Connection) {
+pub fn handle_connection(edit connection: listener.Connection, contest_minutes: ContestMinutes) {
   // What's judged is the guess that was just typed, against the puzzle that was last sent.
   claim before Session.guess(visit, guess) {
     last protocol.parse returned :guess(typed) and guess == typed and has_sent_puzzle_of(visit)
@@ -43,6 +45,7 @@ pub fn handle_connection(edit connection: listener.Connection) {
       or (last Session.best_rounds returned reply and is_line(bytes, reply))
       or (last Session.register returned reply and is_line(bytes, reply))
       or (last Session.log_in returned reply and is_line(bytes, reply))
+      or (last Session.contest returned reply and is_line(bytes, reply))
   }
 
   claim never uses network except [
@@ -56,16 +59,21 @@ pub fn handle_connection(edit connection: listener.Connection) {
   claim never uses Log except [
     Session.save_round,
     Session.register,
+    schedule.catch_up,
     listener.Connection.send,
     listener.Connection.read_line,
   ]
   claim never uses Stdout
 
   // These are the only ways to change what's saved.
-  claim never uses saved_state.Database.change except [Session.save_round, Session.register]
+  claim never uses saved_state.Database.change except [
+    Session.save_round,
+    Session.register,
+    schedule.catch_up,
+  ]
 
   connection.send("{replies.welcome}\n")
-  var visit = Session.new(connection.source()), has_sent_command = false
+  var visit = Session.new(connection.source(), contest_minutes), has_sent_command = false
   loop {
     invariant has_sent_puzzle_of(visit)
 
@@ -82,6 +90,9 @@ pub fn handle_connection(edit connection: listener.Connection) {
       continue
     }
 
+    // Earlier replies shouldn't be held back while a command waits for the disk.
+    if command is :register(_) | :contest(_) { connection.flush() }
+
     reply: Text = match command {
       :blank => continue
       :quit => return connection.send("{replies.farewell}\n")
@@ -94,10 +105,8 @@ pub fn handle_connection(edit connection: listener.Connection) {
       }
       :best(name) => visit.best_rounds(name)
       :login(name, key) => visit.log_in(name, key)
-      :register(name) => {
-        connection.flush()  // Earlier replies shouldn't be held back while this waits for the disk.
-        visit.register(name)
-      }
+      :register(name) => visit.register(name)
+      :contest(picked) => visit.contest(picked)
     }
 
     has_sent_command = true
