@@ -1,9 +1,11 @@
 // These tests enter contests on the real main.
+import tasks
 import server/scenarios { checkpoint, power_loss, run_command, set_disk_fault, start, wait }
 import ./client {
-  can_log_in, connect, log_in_again, register, send, set_clock, start_with_contest_minutes,
+  can_log_in, connect, log_in_again, receive, register, send, set_clock, start_with_contest_minutes,
   times_in, with_server,
 }
+import ./clock
 import ./main
 import ./replies
 
@@ -93,5 +95,141 @@ test "the server doesn't start unless the contest's minutes are a positive divis
     ended = run_command("--listen 127.0.0.1:8090 --contest-minutes {each(7, 0, -60, 2_880)}")
     expect ended.exit_code == 2 and ended.stdout == ""
     expect ended.stderr.contains("--contest-minutes") and ended.stderr.contains("divisor of 1,440")
+  })
+}
+
+fn is_in(reply: Str) -> Bool { reply.starts_with("Your guess for satellite ") }
+
+// Returns the saved guess for a satellite, and otherwise opens it.
+fn saved_guess(connection: Str, number: Int) -> Text? {
+  reply = send(connection, "contest {number}")
+  copy try reply.strip_prefix("You've already guessed satellite {number}: ")
+}
+
+test "'contest' opens the first satellite that hasn't been guessed, until all five are in" {
+  with_server(() => {
+    for name in ["ann", "bo"] { _ = register(name) }
+    cutoff = times_in(send("ann", "contest 2"))[10]
+    expect send("ann", "12:99").starts_with("Write a time as")
+    expect send("ann", clock.show(cutoff + 600).last_bytes(8))
+      == "Your guess for satellite 2 is in: {clock.show(cutoff + 600)}. "
+        + "Type 'contest' to go on, and 'results' once the contest has closed."
+    expect send("ann", "12:00") == replies.no_round
+
+    for number in [1, 3, 4, 5] {
+      expect send("ann", "contest").starts_with("Contest satellite {number} of 5.")
+      expect is_in(send("ann", "day {number} 12:00"))
+    }
+
+    expect send("ann", "contest").starts_with("All five of your guesses are in.")
+    expect saved_guess("ann", 4) == "day 4 12:00:00." and saved_guess("bo", 4) is none
+    expect send("ann", "best") == "ann has no rounds yet."
+    expect send("ann", "top") == "Nobody has finished a round yet."
+  })
+}
+
+test "a guess is for whatever was opened last, and logging in drops that" {
+  with_server(() => {
+    key = register("ann")
+    for line in ["play", "contest 2", "contest 1", "contest 6"] { _ = send("ann", line) }
+    expect send("ann", "day 1 12:00").starts_with("Your guess for satellite 1 is in")
+
+    // Satellite 1 has been guessed, so asking for it opens nothing.
+    for line in ["contest 2", "play", "contest 1"] { _ = send("ann", line) }
+    expect send("ann", "12:00").starts_with("It rose on")
+
+    for line in ["login ann {key}", "register bo"] {
+      _ = send("ann", "contest 2")
+      _ = send("ann", line)
+      expect send("ann", "12:00") == replies.no_round
+    }
+  })
+}
+
+test "of the guesses that a player's connections send at once, just the one that's in is saved" {
+  with_server(() => {
+    key = register("ann")
+    for index in 0..3 {
+      connect("client-{index}")
+      expect can_log_in("client-{index}", "ann", key) and saved_guess("client-{index}", 1) is none
+    }
+
+    simulate(only: [], () => {
+      answers = tasks.map_index(3, index => send("client-{index}", "day {index + 1} 12:00"))
+      [taken] = answers.filter(reply => is_in(reply)) else panic("one guess should be in")
+      first = clock.show(times_in(taken)[0])
+      refusal = "Sorry, the first guess is final. You've already guessed satellite 1: {first}."
+      expect answers.count(reply => reply == refusal) == 2
+      expect saved_guess("ann", 1) == "{first}."
+    })
+  })
+}
+
+test "a player who's told that they're late finds the contest closed, whatever the clock says" {
+  with_server(() => {
+    key = register("ann")
+    _ = send("ann", "contest")
+    set_clock("02 00:00:00")
+    expect send("ann", "12:00").contains("too late: entries closed at 2027-03-02 00:00 UTC.")
+    expect send("ann", "12:00") == replies.no_round
+
+    power_loss()
+    set_clock("01 23:00:00")
+    start([])
+    log_in_again("ann", key)
+    expect closing_time("ann") == "03-03 00:00" and saved_guess("ann", 1) is none
+  })
+}
+
+test "a guess that the disk fails to save can be typed again" {
+  with_server(() => {
+    _ = register("ann")
+    _ = send("ann", "contest")
+    set_disk_fault(:full)
+    expect send("ann", "day 1 12:00") == replies.guess_not_saved
+    set_disk_fault(:ok)
+    expect is_in(send("ann", "day 2 12:00")) and saved_guess("ann", 1) == "day 2 12:00:00."
+
+    _ = send("ann", "contest")
+    set_disk_fault(:error)
+    expect send("ann", "day 3 12:00") == replies.guess_maybe_saved
+    set_disk_fault(:ok)
+    wait(1m)
+    _ = send("ann", "day 3 12:00")
+    expect saved_guess("ann", 2) == "day 3 12:00:00."
+  })
+}
+
+test "while the disk hangs, earlier replies arrive, and a guess isn't said to be in" {
+  with_server(() => {
+    _ = register("ann")
+    set_disk_fault(:slow(10m))
+    reply = send("ann", "contest\nday 1 12:00")
+    expect reply.starts_with("Contest satellite 1") and reply.ends_with("(HH:MM)")
+
+    set_disk_fault(:ok)
+    wait(11m)
+    expect is_in(receive("ann"))
+  })
+}
+
+test "whatever fails, what two connections are told about their guesses is true" {
+  with_server(() => {
+    key = register("ann")
+    connect("other")
+    expect can_log_in("other", "ann", key)
+    connections = ["ann", "other"]
+    for connection in connections { _ = send(connection, "contest") }
+    guesses = ["day 7 12:00:00", "day 8 12:00:00"]
+    answers = simulate(() => tasks.map_index(2, index => send(connections[index], guesses[index])))
+
+    log_in_again("ann", key)
+    saved = saved_guess("ann", 1)
+    expect saved is none or guesses.any(guess => saved == "{guess}.")
+    for index, reply in answers {
+      if is_in(reply) { expect saved == "{guesses[index]}." }
+      if reply == replies.guess_not_saved { expect saved != "{guesses[index]}." }
+      if reply.contains("the first guess is final") { expect saved == "{guesses[1 - index]}." }
+    }
   })
 }

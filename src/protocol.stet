@@ -5,8 +5,16 @@ import ./accounts { Key }
 import ./clock { SkyTime, TimeOfDay }
 import ./contest { SatelliteNumber }
 import ./player { Name }
+import ./round { Puzzle }
 
 pub type Guess = exact(SkyTime) | after_cutoff(TimeOfDay)
+
+pub fn Guess.time_in(self, puzzle: Puzzle) -> SkyTime {
+  match self {
+    :exact(time) => time
+    :after_cutoff(time_of_day) => puzzle.next_time_at(time_of_day)
+  }
+}
 
 pub type Command =
   | play(Name?)

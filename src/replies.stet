@@ -1,8 +1,8 @@
 // The words that players read. A reply has no line ending after its last line.
 import time
 import ./accounts { Key, LoginRefusal }
-import ./clock
-import ./contest { ContestPuzzle, satellite_count }
+import ./clock { SkyTime }
+import ./contest { ContestPuzzle, Entered, Opening, SatelliteNumber, satellite_count }
 import ./player { Name, PlayedRound, max_name_size, rounds_kept }
 import ./protocol { Mistake }
 import ./round { Puzzle, Verdict }
@@ -51,7 +51,7 @@ pub fn puzzle(puzzle: Puzzle) -> Text {
   with_sightings("A new satellite! ", puzzle)
 }
 
-pub fn contest_puzzle(opened: ContestPuzzle) -> Text {
+fn contest_puzzle(opened: ContestPuzzle) -> Text {
   claim lists_times_of(result, opened.puzzle)
 
   heading = "Contest satellite {opened.number} of {satellite_count}. "
@@ -163,6 +163,34 @@ pub const no_login =
 
 pub const contest_unavailable =
   "Sorry, the next contest is due, but the server can't save that. Try again later."
+
+pub fn opening(found: Opening) -> Text {
+  match found {
+    :puzzle(opened) => contest_puzzle(opened)
+    :guessed(number, guess) => already_guessed(number, guess)
+    :all_guessed => "All five of your guesses are in. Type 'results' once the contest has closed."
+  }
+}
+
+pub fn entered(opened: ContestPuzzle, guess: SkyTime, outcome: Entered) -> Text {
+  match outcome {
+    :saved => "Your guess for satellite {opened.number} is in: {clock.show(guess)}. "
+      + "Type 'contest' to go on, and 'results' once the contest has closed."
+    :already_guessed(first) =>
+      "Sorry, the first guess is final. {already_guessed(opened.number, first)}"
+    :late => "Sorry, that's too late: entries closed at {show_utc(opened.closes_at)}. "
+      + "Type 'contest' for the next one."
+  }
+}
+
+fn already_guessed(number: SatelliteNumber, guess: SkyTime) -> Text {
+  "You've already guessed satellite {number}: {clock.show(guess)}."
+}
+
+pub const guess_not_saved = "Sorry, this guess wasn't saved. Type it again to retry."
+
+pub const guess_maybe_saved =
+  "Sorry, this guess may not have been saved. Type it again to make sure."
 
 // Writes a time as "2027-03-02 00:00 UTC".
 fn show_utc(moment: Moment) -> Text {

@@ -4,7 +4,7 @@ import server/rules
 import server/saved_state
 import ./accounts { Key, Login }
 import ./allowance
-import ./contest { ContestMinutes, SatelliteNumber }
+import ./contest { ContestMinutes, ContestPuzzle, SatelliteNumber }
 import ./player { Name, PlayedRound }
 import ./protocol { Guess }
 import ./replies
@@ -12,32 +12,41 @@ import ./round { Puzzle, Round, Verdict }
 import ./schedule
 import ./state { Recorded, State, database }
 
+// What a guess would be for.
+unique type Open = nothing | round(Round) | satellite(ContestPuzzle)
+
 // `source` stands for the client's address.
 pub type Session {
   source: u64,
   contest_minutes: ContestMinutes,
   name: Name? = none,
   login: Login? = none,
-  open_round: Round? = none,
+  open: Open = :nothing,
 }
   claim if @login is some(login) { @name == login.name }
-  claim if @open_round is not none { @name is not none }
+  claim if @open is :round(_) { @name is not none }
+  claim if @open is :satellite(_) { @login is not none }
 
 pub fn Session.new(source: u64, contest_minutes: ContestMinutes) -> Session {
   Session { source, contest_minutes }
 }
 
-pub spec fn Session.open_puzzle(self) -> Puzzle? { @open_round?.puzzle }
+pub spec fn Session.open_puzzle(self) -> Puzzle? {
+  if @open is :round(open) { open.puzzle } else { none }
+}
 
-// Starts a round, and drops any that's still open. Playing under another name logs out.
+pub fn Session.has_open_satellite(self) -> Bool { @open is :satellite(_) }
+
+// Starts a round, and drops whatever is still open. Playing under another name logs out.
 pub fn Session.play(edit self, new_name: Name?) -> Text {
   claim @name == (new_name else old @name)
 
   // The round that's left open is a new one, and it's the one that the player is shown.
-  claim match @open_round {
-    some(open) => result == replies.puzzle(open.puzzle)
+  claim match @open {
+    :round(open) => result == replies.puzzle(open.puzzle)
       and any round.random_round() returned drawn { identical(open, drawn) }
-    none => result == replies.no_name and @name is none
+    :nothing => result == replies.no_name and @name is none
+    :satellite(_) => false
   }
 
   if new_name is some(name) and name != @name {
@@ -49,7 +58,7 @@ pub fn Session.play(edit self, new_name: Name?) -> Text {
 
   new_round = round.random_round()
   reply = replies.puzzle(new_round.puzzle)
-  @open_round = new_round
+  @open = :round(new_round)
   reply
 }
 
@@ -66,25 +75,21 @@ pub unique type Finished { name: Name, pub readonly verdict: Verdict } must fini
 // Returns none if no round is open.
 pub fn Session.guess(edit self, guess: Guess) -> Finished? {
   // A guess always ends the round.
-  claim @open_round is none and @name == old @name
+  claim @open is :nothing and @name == old @name
 
   // It gets the open round's own verdict, under the player's own name.
-  claim match old @open_round {
-    some(open) => result is some(finished)
+  claim match old @open {
+    :round(open) => result is some(finished)
       and finished.verdict == due_verdict(open, guess)
       and last Round.judge returned judged
       and finished.verdict == judged
       and old @name == finished.name
-    none => result is none
+    :nothing | :satellite(_) => result is none
   }
 
-  open = try @open_round.take()
+  :round(open) = replace(edit @open, :nothing) else return none
   name = @name else panic("a round only starts once the player has a name")
-  time = match guess {
-    :exact(time) => time
-    :after_cutoff(time_of_day) => open.puzzle.next_time_at(time_of_day)
-  }
-
+  time = guess.time_in(open.puzzle)
   Finished { name, verdict: open.judge(time) }
 }
 
@@ -170,16 +175,40 @@ pub fn Session.log_in(edit self, name: Name, key: Key) -> Text {
 fn Session.switch_to(edit self, login: Login) {
   @name = login.name
   @login = login
-  @open_round = none
+  @open = :nothing
 }
 
 // Opens a contest satellite, in place of any open round.
 pub fn Session.contest(edit self, picked: SatelliteNumber?) -> Text {
-  if @login is none { return replies.no_login }
+  login = @login else return replies.no_login
   schedule.catch_up(@contest_minutes) catch _ { return replies.contest_unavailable }
 
-  @open_round = none
-  replies.contest_puzzle(database.state().contests.puzzle(picked))
+  opening = database.state().contests.opening(login, picked)
+  if opening is :puzzle(opened) { @open = :satellite(opened) }
+  replies.opening(opening)
+}
+
+// Guesses the open contest satellite, and waits until that's on disk. If the disk fails, the
+// satellite stays open.
+pub fn Session.enter_guess(edit self, guess: Guess) -> Text {
+  :satellite(opened) = @open else return replies.no_round
+  login = @login else panic("a satellite is only open while the player is logged in")
+  time = guess.time_in(opened.puzzle)
+  minutes = @contest_minutes
+  outcome = database.change(rules.no_caller(), (state, tx) => {
+    entered = state.contests.enter(login, opened, time, tx.now)
+
+    // Nobody is told that they're late while a clock that's set back could reopen the contest.
+    state.contests.keep_schedule(tx.now, minutes)
+    entered
+  }) catch e {
+    Log.line("can't save a guess: {e}")
+    return if e.had_no_effect() { replies.guess_not_saved } else { replies.guess_maybe_saved }
+  }
+
+  reply = replies.entered(opened, time, outcome)
+  @open = :nothing
+  reply
 }
 
 pub fn Session.best_rounds(self, asked_for: Name?) -> Text {

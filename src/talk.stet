@@ -46,6 +46,7 @@ pub fn handle_connection(edit connection: listener.Connection, contest_minutes: 
       or (last Session.register returned reply and is_line(bytes, reply))
       or (last Session.log_in returned reply and is_line(bytes, reply))
       or (last Session.contest returned reply and is_line(bytes, reply))
+      or (last Session.enter_guess returned reply and is_line(bytes, reply))
   }
 
   claim never uses network except [
@@ -59,6 +60,7 @@ pub fn handle_connection(edit connection: listener.Connection, contest_minutes: 
   claim never uses Log except [
     Session.save_round,
     Session.register,
+    Session.enter_guess,
     schedule.catch_up,
     listener.Connection.send,
     listener.Connection.read_line,
@@ -69,6 +71,7 @@ pub fn handle_connection(edit connection: listener.Connection, contest_minutes: 
   claim never uses saved_state.Database.change except [
     Session.save_round,
     Session.register,
+    Session.enter_guess,
     schedule.catch_up,
   ]
 
@@ -91,7 +94,8 @@ pub fn handle_connection(edit connection: listener.Connection, contest_minutes: 
     }
 
     // Earlier replies shouldn't be held back while a command waits for the disk.
-    if command is :register(_) | :contest(_) { connection.flush() }
+    is_entry = command is :guess(_) and visit.has_open_satellite()
+    if is_entry or command is :register(_) | :contest(_) { connection.flush() }
 
     reply: Text = match command {
       :blank => continue
@@ -99,6 +103,7 @@ pub fn handle_connection(edit connection: listener.Connection, contest_minutes: 
       :help => replies.help
       :top => visit.leaders()
       :play(name) => visit.play(name)
+      :guess(guess) if is_entry => visit.enter_guess(guess)
       :guess(guess) => match visit.guess(guess) {
         some(finished) => "{show_and_save(edit connection, visit, finished)} {replies.play_again}"
         none => replies.no_round
