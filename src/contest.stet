@@ -3,7 +3,9 @@ import server/store
 import ./accounts { Login }
 import ./clock { SkyTime }
 import ./player { Name }
-import ./round { Puzzle }
+import ./round { Puzzle, Verdict }
+import ./scoring
+import ./standings { Leaders, Standing, leaders_shown }
 
 pub const satellite_count = 5
 pub const minutes_per_day = 1_440
@@ -37,12 +39,40 @@ fn next_closing_time(now: Moment, minutes: ContestMinutes) -> Moment {
 
 type Guesses = [SkyTime?; satellite_count]
 
-// One player's part in one contest.
-data Entry { guesses: Guesses }
+fn total_score(guesses: Guesses, rises: [SkyTime]) -> Int {
+  var total = 0
+  for index, guess in guesses {
+    if guess is some(time) {
+      total += scoring.score(scoring.minutes_off(time, rises[index]))
+    }
+  }
+
+  total
+}
+
+// One player's part in one contest. `turn` is the number of their last guess among all of its
+// guesses. The total is worked out as they guess, so that closing a contest takes no work.
+data Entry { guesses: Guesses, total: Int, turn: Size }
+
+// Within a contest, the highest total comes first, and then the earliest turn.
+data EntryIndexes { rank: store.Index<(Moment, Int, Size)> }
+
+EntryIndexes is store.Indexes<(Name, Moment), Entry> {
+  fn add_keys(edit self, key: (Name, Moment), entry: Entry) {
+    @rank.add((key.1, -entry.total, entry.turn))
+  }
+}
+
+// All that's kept of a closed contest, apart from its entries.
+pub data Closed { at: Moment, rises: List<SkyTime> } where rises.size == satellite_count
 
 pub type Contests {
   open: Contest? = none,
-  entries: store.Table<(Name, Moment), Entry> = store.Table(),  // by player and closing time
+  guess_count: Size = 0,   // in the open contest
+  closed: Closed? = none,  // the latest that had a guess
+
+  // These are keyed by player and closing time.
+  entries: store.Table<(Name, Moment), Entry, store.InMemory, EntryIndexes> = store.Table(),
 }
 
 pub Contests is store.Tables
@@ -58,7 +88,12 @@ pub fn Contests.is_due(self, now: Moment) -> Bool {
 pub fn Contests.keep_schedule(edit self, now: Moment, minutes: ContestMinutes) {
   if not @is_due(now) { return }
 
+  if @open is some(contest) and @guess_count > 0 {
+    @closed = Closed { at: contest.closes_at, rises: contest.rises }
+  }
+
   @open = random_contest(next_closing_time(now, minutes))
+  @guess_count = 0
 }
 
 // One satellite of the open contest, as a player sees it.
@@ -102,6 +137,47 @@ pub fn Contests.enter(
   if guesses[opened.number - 1] is some(first) { return :already_guessed(first) }
 
   guesses[opened.number - 1] = guess
-  @entries.put((login.name, contest.closes_at), Entry { guesses })
+  @guess_count += 1
+  entry = Entry { guesses, total: total_score(guesses, contest.rises), turn: @guess_count }
+  @entries.put((login.name, contest.closes_at), entry)
+  @forget_old_entries(login.name)
   :saved
+}
+
+// Doing this at each guess leaves a player two entries at most, and spares a long pause at closing.
+fn Contests.forget_old_entries(edit self, name: Name) {
+  latest = @closed?.at else return
+  for key in @entries.keys_in(:under(name)) {
+    if key.1 < latest { @entries.remove(key) }
+  }
+}
+
+// `verdicts` has an item for each satellite if the asker took part, and is otherwise empty.
+pub data Results { contest: Closed, leaders: Leaders, verdicts: List<Verdict?> }
+
+// Returns none until a contest that had a guess has closed.
+pub fn Contests.results(self, asker: Name?) -> Results? {
+  contest = try @closed
+  first_rows = @entries.all_by(it => it.rank).under(contest.at).limit(leaders_shown).to_list()
+  listed = first_rows.map(((key, entry)) => @standing(key.0, contest.at, entry.total))
+  if asker is some(name) and @entries.get((name, contest.at)) is some(entry) {
+    leaders = Leaders(listed, @standing(name, contest.at, entry.total))
+    return Results { contest, leaders, verdicts: contest.verdicts(entry.guesses) }
+  }
+
+  Results { contest, leaders: Leaders(listed, none), verdicts: [] }
+}
+
+// Equal totals share a place. The index counts the higher ones without visiting them.
+fn Contests.standing(self, name: Name, closed_at: Moment, total: Int) -> Standing {
+  higher = @entries.all_by(it => it.rank).under(closed_at).before((closed_at, -total)).count()
+  Standing { place: higher + 1, name, total }
+}
+
+fn Closed.verdicts(self, guesses: Guesses) -> List<Verdict?> {
+  List.filled_by(satellite_count, index => {
+    guess = try guesses[index]
+    rise = @rises[index]
+    Verdict { guess, rise, minutes_off: scoring.minutes_off(guess, rise) }
+  })
 }

@@ -233,3 +233,26 @@ test "whatever fails, what two connections are told about their guesses is true"
     }
   })
 }
+
+test "results need no login, and wait until the closing has been saved" {
+  with_server(() => {
+    _ = register("ann")
+    for line in ["contest", "day 9999 00:00"] { _ = send("ann", line) }
+    connect("visitor")
+    set_clock("01 23:59:58")
+    expect send("visitor", "results") == replies.no_results
+
+    set_disk_fault(:error)
+    set_clock("02 00:00:00")
+    expect send("visitor", "results") == replies.contest_unavailable
+
+    set_disk_fault(:ok)
+    wait(1m)
+    shown = send("visitor", "results")
+    expect shown.starts_with("The results of the contest that closed at 2027-03-02 00:00 UTC:")
+    expect shown.ends_with("\n   1. ann                      0")
+
+    _ = send("visitor", "play ann")
+    expect send("visitor", "results").starts_with("{shown}\nYour guesses:\n  Satellite 1: day 9999")
+  })
+}

@@ -24,6 +24,7 @@ pub type Command =
   | register(Name)
   | login(Name, Key)
   | contest(SatelliteNumber?)
+  | results
   | help
   | quit
   | blank
@@ -46,6 +47,7 @@ pub fn parse(line: [u8]) -> Command {
     ["contest"] => :contest(none)
     ["contest", number] => :contest(parse_satellite(number))
     ["contest", ..] => fail Mistake.bad_satellite
+    ["results"] => :results
     ["top"] => :top
     ["help"] => :help
     ["quit"] => :quit

@@ -2,12 +2,13 @@
 import time
 import ./accounts { Key, LoginRefusal }
 import ./clock { SkyTime }
-import ./contest { ContestPuzzle, Entered, Opening, SatelliteNumber, satellite_count }
+import ./contest { ContestPuzzle, Entered, Opening, Results, SatelliteNumber, satellite_count }
 import ./player { Name, PlayedRound, max_name_size, rounds_kept }
 import ./protocol { Mistake }
 import ./round { Puzzle, Verdict }
 import ./scoring
-import ./state { Leaders, Recorded, Standing }
+import ./standings { Leaders, Standing }
+import ./state { Recorded }
 
 pub const welcome = """
   Welcome to Guess the Rise. There's a satellite up there: can you tell when it will next rise?
@@ -23,6 +24,7 @@ pub const help = """
   register NAME   claim a name for the contest, and get its key
   login NAME KEY  log in with that key
   contest [1-5]   open a contest satellite: the same five for everyone, and one guess at each
+  results         show the answers and standings of the last contest
   help            show this list
   quit            leave
   """
@@ -192,6 +194,26 @@ pub const guess_not_saved = "Sorry, this guess wasn't saved. Type it again to re
 pub const guess_maybe_saved =
   "Sorry, this guess may not have been saved. Type it again to make sure."
 
+pub const no_results = "There are no results yet, since no contest with a guess has closed."
+
+pub fn results(shown: Results) -> Text {
+  var reply = "The results of the contest that closed at {show_utc(shown.contest.at)}:"
+  for index, rise in shown.contest.rises {
+    reply.add("\n  Satellite {index + 1} rose on {clock.show(rise)}.")
+  }
+
+  reply.add("\nThe standings, by the total of their scores:{leader_rows(shown.leaders)}")
+  if not shown.verdicts.is_empty() { reply.add("\nYour guesses:") }
+  for index, judged in shown.verdicts {
+    some(Verdict { guess, minutes_off, .. }) = judged else continue
+    unit = if minutes_off == 1 { "minute" } else { "minutes" }
+    reply.add("\n  Satellite {index + 1}: {clock.show(guess)}, {minutes_off} {unit} off, ")
+    reply.add("for a score of {scoring.score(minutes_off)}.")
+  }
+
+  reply
+}
+
 // Writes a time as "2027-03-02 00:00 UTC".
 fn show_utc(moment: Moment) -> Text {
   time_of_day = time.time_of_day(moment)
@@ -214,11 +236,16 @@ pub fn best_rounds(name: Name, rounds: [PlayedRound]) -> Text {
 pub fn leaders(shown: Leaders) -> Text {
   if shown.listed.is_empty() { return "Nobody has finished a round yet." }
 
-  var reply: Text = "The leaders, by the total of their best {rounds_kept} scores:"
-  for leader in shown.listed { reply.add("\n  {leader_row(leader)}") }
-  if shown.own is some(own) { reply.add("\n  ...\n  {leader_row(own)}") }
+  "The leaders, by the total of their best {rounds_kept} scores:{leader_rows(shown)}"
+}
 
-  reply
+// Each row comes after a line ending.
+fn leader_rows(shown: Leaders) -> Text {
+  var rows = ""
+  for leader in shown.listed { rows.add("\n  {leader_row(leader)}") }
+  if shown.own is some(own) { rows.add("\n  ...\n  {leader_row(own)}") }
+
+  rows
 }
 
 fn leader_row(standing: Standing) -> Text {

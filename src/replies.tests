@@ -1,3 +1,4 @@
+import ./contest { Closed }
 import ./player { Player }
 import ./round
 
@@ -47,5 +48,34 @@ test "the tables line up" {
        1. ann                   1100
       ...
       12. bo                      95
+    """
+}
+
+test "the results give the rises, the standings and the asker's guesses" {
+  closed = Closed { at: Moment.from_seconds(3_900), rises: [0, 60, 120, 180, 86_400] }
+  listed = [Standing { place: 1, name: "ann", total: 1_500 }]
+  standings = Leaders { listed, own: Standing { place: 12, name: "bo", total: 915 } }
+  verdicts: List<Verdict?> = [
+    none,
+    Verdict { guess: 0, rise: 60, minutes_off: 1 },
+    none,
+    none,
+    Verdict { guess: 0, rise: 86_400, minutes_off: 1_440 },
+  ]
+
+  expect results(Results { contest: closed, leaders: standings, verdicts }) == """
+    The results of the contest that closed at 1970-01-01 01:05 UTC:
+      Satellite 1 rose on day 1 00:00:00.
+      Satellite 2 rose on day 1 00:01:00.
+      Satellite 3 rose on day 1 00:02:00.
+      Satellite 4 rose on day 1 00:03:00.
+      Satellite 5 rose on day 2 00:00:00.
+    The standings, by the total of their scores:
+       1. ann                   1500
+      ...
+      12. bo                     915
+    Your guesses:
+      Satellite 2: day 1 00:00:00, 1 minute off, for a score of 909.
+      Satellite 5: day 1 00:00:00, 1440 minutes off, for a score of 6.
     """
 }

@@ -232,3 +232,9 @@ pub fn Session.leaders(self) -> Text {
 
   replies.leaders(database.state().leaders(@name))
 }
+
+pub fn Session.results(self) -> Text {
+  schedule.catch_up(@contest_minutes) catch _ { return replies.contest_unavailable }
+
+  replies.results(database.state().contests.results(@name) else return replies.no_results)
+}

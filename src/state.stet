@@ -4,9 +4,9 @@ import server/store
 import ./accounts { Accounts, Key, Login }
 import ./contest { Contests }
 import ./player { Name, PlayedRound, Player, rounds_kept }
+import ./standings { Leaders, Standing, leaders_shown }
 
 const max_players = 100_000
-const leaders_shown = 10
 
 // The highest total comes first. In a tie, so does the player who reached it first.
 data PlayerIndexes { rank: store.Index<(Int, Size, Moment)> }
@@ -149,22 +149,14 @@ pub fn State.has_player(self, name: Name) -> Bool { @players.has(name) }
 
 pub fn State.best_rounds(self, name: Name) -> List<PlayedRound> { @players.get(name)?.best else [] }
 
-pub data Standing { place: Int, name: Name, total: Int }
-
-// `own` is the asker's standing, if they have rounds and aren't listed.
-pub data Leaders { listed: List<Standing>, own: Standing? }
-
 pub fn State.leaders(self, asker: Name?) -> Leaders {
   first_rows = @players.all_by(it => it.rank).limit(leaders_shown).to_list()
   listed = first_rows.map(((name, holder)) => @standing(name, holder))
-  if asker is some(name)
-      and @players.get(name) is some(holder)
-      and not holder.best.is_empty()
-      and not listed.any(leader => leader.name == name) {
-    return Leaders { listed, own: @standing(name, holder) }
+  if asker is some(name) and @players.get(name) is some(holder) and not holder.best.is_empty() {
+    return Leaders(listed, @standing(name, holder))
   }
 
-  Leaders { listed, own: none }
+  Leaders(listed, none)
 }
 
 // Equal totals share a place. The index counts the higher ones without visiting them.

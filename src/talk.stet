@@ -47,6 +47,7 @@ pub fn handle_connection(edit connection: listener.Connection, contest_minutes: 
       or (last Session.log_in returned reply and is_line(bytes, reply))
       or (last Session.contest returned reply and is_line(bytes, reply))
       or (last Session.enter_guess returned reply and is_line(bytes, reply))
+      or (last Session.results returned reply and is_line(bytes, reply))
   }
 
   claim never uses network except [
@@ -95,7 +96,7 @@ pub fn handle_connection(edit connection: listener.Connection, contest_minutes: 
 
     // Earlier replies shouldn't be held back while a command waits for the disk.
     is_entry = command is :guess(_) and visit.has_open_satellite()
-    if is_entry or command is :register(_) | :contest(_) { connection.flush() }
+    if is_entry or command is :register(_) | :contest(_) | :results { connection.flush() }
 
     reply: Text = match command {
       :blank => continue
@@ -112,6 +113,7 @@ pub fn handle_connection(edit connection: listener.Connection, contest_minutes: 
       :login(name, key) => visit.log_in(name, key)
       :register(name) => visit.register(name)
       :contest(picked) => visit.contest(picked)
+      :results => visit.results()
     }
 
     has_sent_command = true
