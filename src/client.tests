@@ -40,6 +40,23 @@ pub fn times_in(reply: Str) -> List<SkyTime> {
   times
 }
 
+// Returns the number that comes before each `word` in a reply.
+pub fn numbers_before(word: Str, reply: Str) -> List<Int> {
+  words = reply.words().list()
+  var numbers = List<Int>()
+  for index in 1..words.size {
+    if words[index] == word {
+      numbers.push(words[index - 1].to_int() else panic("no number"))
+    }
+  }
+
+  numbers
+}
+
+pub fn best_errors(connection: Str, name: Str) -> List<Int> {
+  numbers_before("min", send(connection, "best {name}"))
+}
+
 // Plays a round with a guess that's this many minutes late, and returns the verdict. The round's
 // five draws are fixed, so that its answer is known.
 pub fn play_off_by(connection: Str, name: Str, minutes: Size) -> Text {
@@ -106,4 +123,45 @@ pub fn log_in_again(name: Str, key: Str) {
   close(name)
   connect(name)
   expect can_log_in(name, name, key)
+}
+
+// Plays the rounds of sixteen players, and checks `top` along the way.
+pub fn fill_table_with_ties() {
+  for connection in ["client", "stranger"] { connect(connection) }
+  for name in ["ann", "bo"] { _ = play_off_by("client", name, 0) }
+  expect send("stranger", "play ann\nday 9999 00:00").contains("for a score of 0.")
+  expect_top_before_and_after_a_restart(["1. ann 1000", "1. bo 1000"])
+
+  // Errors of 499 and 500 minutes both score 19.
+  for name in ["cy", "di"] {
+    for _ in 0..5 { _ = play_off_by("client", name, 500) }
+  }
+
+  expect play_off_by("client", "cy", 499).contains("That's your best round yet!")
+  expect_top_before_and_after_a_restart(["1. ann 1000", "1. bo 1000", "3. cy 95", "3. di 95"])
+
+  for name in ["bo", "ann"] { _ = play_off_by("client", name, 10) }
+  expect top_rows("client") == ["1. bo 1500", "1. ann 1500", "3. cy 95", "3. di 95"]
+
+  for number in 0..=10 {
+    for _ in 0..5 { _ = play_off_by("client", "p{number}", 0) }
+  }
+
+  leaders = List.filled_by(10, number => "1. p{number} 5000")
+  expect top_rows_for("p10") == leaders + ["...", "1. p10 5000"]
+  expect top_rows_for("ann") == leaders + ["...", "12. ann 1500"]
+  expect top_rows_for("di") == leaders + ["...", "14. di 95"]
+  expect top_rows_for("p3") == leaders and top_rows_for("eve") == leaders
+  connect("nameless")
+  expect top_rows("nameless") == leaders
+
+  _ = play_off_by("client", "ann-2", 30)
+  _ = play_off_by("client", "ann", 0)
+  expect best_errors("client", "ann-2") == [30]
+  expect top_rows_for("ann-2") == leaders + ["...", "14. ann-2 250"]
+}
+
+// Returns the standings in the reply to `results`, with their words one space apart.
+pub fn standings_in(results: Str) -> List<Text> {
+  results.cut_text("\nYour guesses:").0.lines()[7..].map(line => line.words().list().join(" "))
 }

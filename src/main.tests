@@ -5,8 +5,8 @@ import server/scenarios {
   write_bytes_until, write_file,
 }
 import ./client {
-  connect, expect_top_before_and_after_a_restart, play_off_by, receive, restart_and_reconnect, send,
-  times_in, top_rows, top_rows_for, with_server,
+  best_errors, numbers_before, connect, expect_top_before_and_after_a_restart, fill_table_with_ties,
+  play_off_by, receive, restart_and_reconnect, send, times_in, top_rows, top_rows_for, with_server,
 }
 import ./clock { SkyTime }
 import ./replies
@@ -82,27 +82,10 @@ test "one connection can't guess at another's round" {
   })
 }
 
-// Returns the number that comes before each `word` in a reply.
-fn numbers_before(word: Str, reply: Str) -> List<Int> {
-  words = reply.words().list()
-  var numbers = List<Int>()
-  for index in 1..words.size {
-    if words[index] == word {
-      numbers.push(words[index - 1].to_int() else panic("no number"))
-    }
-  }
-
-  numbers
-}
-
 // Plays a round with a guess that's days late, and returns the verdict.
 fn play_late(connection: Str, name: Str, days_late: Int) -> Text {
   cutoff = times_in(send(connection, "play {name}"))[10]
   send(connection, clock.show(cutoff + days_late * 86_400))
-}
-
-fn best_errors(connection: Str, name: Str) -> List<Int> {
-  numbers_before("min", send(connection, "best {name}"))
 }
 
 test "a player's five best rounds are kept, and survive a power failure" {
@@ -173,40 +156,7 @@ test "ten perfect totals share first place with an eleventh, and hide nobody's o
 }
 
 test "ties keep their order as the table fills, and a round only counts for its own name" {
-  with_server(() => {
-    for connection in ["client", "stranger"] { connect(connection) }
-    for name in ["ann", "bo"] { _ = play_off_by("client", name, 0) }
-    expect send("stranger", "play ann\nday 9999 00:00").contains("for a score of 0.")
-    expect_top_before_and_after_a_restart(["1. ann 1000", "1. bo 1000"])
-
-    // Errors of 499 and 500 minutes both score 19.
-    for name in ["cy", "di"] {
-      for _ in 0..5 { _ = play_off_by("client", name, 500) }
-    }
-
-    expect play_off_by("client", "cy", 499).contains("That's your best round yet!")
-    expect_top_before_and_after_a_restart(["1. ann 1000", "1. bo 1000", "3. cy 95", "3. di 95"])
-
-    for name in ["bo", "ann"] { _ = play_off_by("client", name, 10) }
-    expect top_rows("client") == ["1. bo 1500", "1. ann 1500", "3. cy 95", "3. di 95"]
-
-    for number in 0..=10 {
-      for _ in 0..5 { _ = play_off_by("client", "p{number}", 0) }
-    }
-
-    leaders = List.filled_by(10, number => "1. p{number} 5000")
-    expect top_rows_for("p10") == leaders + ["...", "1. p10 5000"]
-    expect top_rows_for("ann") == leaders + ["...", "12. ann 1500"]
-    expect top_rows_for("di") == leaders + ["...", "14. di 95"]
-    expect top_rows_for("p3") == leaders and top_rows_for("eve") == leaders
-    connect("nameless")
-    expect top_rows("nameless") == leaders
-
-    _ = play_off_by("client", "ann-2", 30)
-    _ = play_off_by("client", "ann", 0)
-    expect best_errors("client", "ann-2") == [30]
-    expect top_rows_for("ann-2") == leaders + ["...", "14. ann-2 250"]
-  })
+  with_server(fill_table_with_ties)
 }
 
 // A build that didn't number arrivals saved these files. Ann and then Bo had been spot on, and then

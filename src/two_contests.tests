@@ -1,0 +1,192 @@
+// One long story on the real main, in which each part goes on from the one before.
+import server/scenarios { close, kill, send_sigterm, start, wait }
+import ./client {
+  can_log_in, connect, fill_table_with_ties, log_in_again, register, send, set_clock, standings_in,
+  start_with_contest_minutes, times_in, top_rows, with_server,
+}
+import ./clock { SkyTime }
+import ./replies
+import ./round
+
+with scenarios
+
+// Fixes the five draws of the next round.
+fn fix_draws(seed: Int) {
+  for _ in 0..5 { Random.below.answer_next(seed) }
+}
+
+// Fixes the next contest's satellites, and returns the rises that `play` would give for them.
+fn fix_next_contest(first_seed: Int) -> List<SkyTime> {
+  seeds = List.filled_by(5, index => first_seed + 10_000 * index)
+  rises = seeds.map(seed => {
+    fix_draws(seed)
+    round.random_round().judge(0).rise
+  })
+
+  for seed in seeds { fix_draws(seed) }
+  rises
+}
+
+fn guess(name: Str, number: Int, time: SkyTime) {
+  expect send(name, "contest {number}").starts_with("Contest satellite {number} of 5.")
+  expect send(name, clock.show(time))
+    == "Your guess for satellite {number} is in: {clock.show(time)}. "
+      + "Type 'contest' to go on, and 'results' once the contest has closed."
+}
+
+fn heading(number: Int, closing_time: Str) -> Text {
+  "Contest satellite {number} of 5. Entries close at 2027-03-02 {closing_time} UTC."
+}
+
+// Returns what `best` and `top` say for the entrants.
+fn best_and_top() -> List<Text> {
+  connect("reader")
+  shown = ["ann", "bo", "cy", "eve", "fay", "p10"].flat_map(name => {
+    _ = send("reader", "play {name}")
+    [send("reader", "best"), send("reader", "top")]
+  })
+
+  close("reader")
+  shown
+}
+
+type Story { keys: Map<Text, Text> = Map() }
+
+fn Story.key(self, name: Str) -> Text { @keys.get(name) else panic("it's registered") }
+
+fn Story.reconnect(self) {
+  for name, key in @keys { log_in_again(name, key) }
+}
+
+fn Story.register_five(edit self) {
+  connect("second")
+  expect send("second", "results") == replies.no_results
+  expect send("second", "contest") == replies.no_login
+
+  @keys["ann"] = register("ann")
+  expect send("second", "register ANN") == replies.name_taken
+  expect send("second", "login ann 0123456789abcdef") == replies.login_refusal(:wrong_key)
+  expect send("second", "play ann").starts_with("A new satellite!")
+  expect send("second", "contest") == replies.no_login
+  expect can_log_in("second", "ann", @key("ann").upper_ascii())
+  expect send("second", "12:00") == replies.no_round
+
+  for name in ["bo", "cy", "eve", "fay"] { @keys[name] = register(name) }
+  expect send("second", "best eve") == "eve has no rounds yet."
+}
+
+fn Story.guess_from_two_connections(self, rises: [SkyTime]) {
+  puzzle = send("ann", "contest")
+  expect puzzle.starts_with(heading(1, "00:00"))
+  expect send("bo", "contest") == puzzle and send("second", "contest") == puzzle
+
+  guess("ann", 1, rises[0])
+  expect send("second", clock.show(rises[0] + 3_600)).starts_with("Sorry, the first guess is final")
+  expect send("ann", "contest 1") == "You've already guessed satellite 1: {clock.show(rises[0])}."
+  expect send("ann", "contest").starts_with(heading(2, "00:00"))
+  expect send("ann", "contest 6") == "The contest's satellites are numbered 1 to 5."
+
+  _ = send("ann", "play bo")
+  expect send("ann", "contest") == replies.no_login
+  expect can_log_in("ann", "ann", @key("ann"))
+}
+
+// Returns each entrant's puzzles and saved guesses, which also have the closing time.
+fn Story.satellites(self) -> List<Text> {
+  @keys.keys().flat_map(name => List.filled_by(5, index => send(name, "contest {index + 1}")))
+}
+
+fn Story.guess_and_crash(self, rises: [SkyTime]) {
+  guess("ann", 2, rises[1] + 600)
+  guess("bo", 4, rises[3] - 570)
+  guess("bo", 5, rises[4] + 29)
+  for index, rise in rises { guess("cy", index + 1, rise + 1_800) }
+  expect send("cy", "contest").starts_with("All five of your guesses are in.")
+  guess("eve", 1, clock.on_day(9_999, 0))
+
+  satellites = @satellites()
+  kill()
+  start_with_contest_minutes(60)
+  @reconnect()
+  expect @satellites() == satellites and send("ann", "results") == replies.no_results
+}
+
+fn close_at_midnight(rises: [SkyTime]) {
+  set_clock("01 23:59:00")
+  expect send("fay", "contest 3").starts_with(heading(3, "00:00"))
+  set_clock("02 00:00:00")
+  expect send("fay", clock.show(rises[2])).starts_with("Sorry, that's too late")
+
+  results = send("fay", "results")
+  expect results.starts_with("The results of the contest that closed at 2027-03-02 00:00 UTC:")
+  expect times_in(results) == rises
+  expect standings_in(results) == ["1. ann 1500", "1. bo 1500", "3. cy 1250", "4. eve 0"]
+  expect send("bo", "results") == """
+    {results}
+    Your guesses:
+      Satellite 4: {clock.show(rises[3] - 570)}, 10 minutes off, for a score of 500.
+      Satellite 5: {clock.show(rises[4] + 29)}, 0 minutes off, for a score of 1000.
+    """
+
+  expect send("fay", "contest 3").starts_with(heading(3, "01:00"))
+}
+
+// Returns the rises of the contest that's open at 01:30.
+fn Story.skip_a_contest(self) -> List<SkyTime> {
+  results = send("bo", "results")
+  set_clock("01 23:30:00")
+  start([])
+  @reconnect()
+  expect send("bo", "results") == results and send("bo", "contest").starts_with(heading(1, "01:00"))
+
+  rises = fix_next_contest(200_000)
+  set_clock("02 01:30:00")
+  expect send("bo", "results") == results
+  rises
+}
+
+fn Story.close_while_stopped(self, rises: [SkyTime]) {
+  for number in 0..=10 {
+    _ = register("p{number}")
+    guess("p{number}", 1, rises[0])
+  }
+
+  guess("ann", 1, rises[0] + 5_400)
+  send_sigterm()
+  set_clock("02 05:10:00")
+  start([])
+  @reconnect()
+
+  leaders = List.filled_by(10, number => "1. p{number} 1000")
+  expect standings_in(send("bo", "results")) == leaders
+
+  results = send("ann", "results")
+  expect results.starts_with("The results of the contest that closed at 2027-03-02 02:00 UTC:")
+  expect standings_in(results) == leaders + ["...", "12. ann 100"]
+  expect results.ends_with(
+    "Your guesses:\n  Satellite 1: {clock.show(rises[0] + 5_400)}, 90 minutes off, for a score of 100."
+  )
+  expect send("ann", "contest").starts_with(heading(1, "06:00"))
+}
+
+test "two contests are held, through a crash, a new schedule and a clock that's set back" {
+  set_time_limit(120s)
+  rises = fix_next_contest(1)
+  with_server(() => {
+    set_clock("01 10:00:00")
+    fill_table_with_ties()
+    before = best_and_top()
+
+    var story = Story {}
+    story.register_five()
+    expect best_and_top() == before
+
+    story.guess_from_two_connections(rises)
+    story.guess_and_crash(rises)
+    close_at_midnight(rises)
+    expect best_and_top() == before
+
+    story.close_while_stopped(story.skip_a_contest())
+    expect best_and_top() == before
+  })
+}
