@@ -256,3 +256,43 @@ test "results need no login, and wait until the closing has been saved" {
     expect send("visitor", "results").starts_with("{shown}\nYour guesses:\n  Satellite 1: day 9999")
   })
 }
+
+test "a guess that's still being saved at the closing time is in the first results" {
+  with_server(() => {
+    _ = register("ann")
+    _ = send("ann", "contest")
+    connect("visitor")
+    set_clock("01 23:59:59")
+    set_disk_fault(:slow(3s))
+    (answer, results) = tasks.all(
+      () => send("ann", "12:00"),
+      () => {
+        wait(1500ms)
+        send("visitor", "results")
+      },
+    )
+
+    expect is_in(answer) and results.contains(" 1. ann ")
+  })
+}
+
+test "whatever fails as a contest closes, its results are final, and count each guess that's in" {
+  with_server(() => {
+    key = register("ann")
+    for line in ["contest", "day 1 12:00", "contest"] { _ = send("ann", line) }
+    (answer, results) = simulate(() => {
+      answer = send("ann", "day 2 12:00")
+      set_clock("02 00:00:00")
+      (answer, send("ann", "results"))
+    })
+
+    if results.starts_with("The results") { set_clock("01 23:00:00") }
+    start([])
+    log_in_again("ann", key)
+    final = send("ann", "results")
+    expect final.contains("Satellite 1: day 1 12:00:00")
+    if is_in(answer) { expect final.contains("Satellite 2: day 2 12:00:00") }
+    if results.starts_with("The results") { expect final == results }
+    expect closing_time("ann") == "03-03 00:00"
+  })
+}

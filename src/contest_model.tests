@@ -1,0 +1,207 @@
+// Compares the real main's contests with a plain model, which keeps every guess in a list.
+import time
+import server/scenarios { checkpoint, close, kill, move_clock, wait }
+import ./client {
+  can_log_in, connect, numbers_before, register, send, standings_in, start_with_contest_minutes,
+  times_in, with_server,
+}
+import ./clock { SkyTime }
+import ./replies
+
+with scenarios
+
+// Twelve entrants are more than `results` lists, and these few guesses make many ties.
+type Entrant = Int where 0 <= it < 12
+type Seat = left | right
+type Number = Int where 1 <= it <= 5
+type Aim = near | far | hopeless
+type ClockStep = ahead_a_little | ahead_a_lot | back
+
+type Step =
+  | log_in(Seat, Entrant)
+  | open(Seat, Number?)
+  | guess(Seat, Aim)
+  | move_clock(ClockStep)
+  | restart(is_hourly: Bool)
+
+type Steps = List<Step> where it.size <= 24
+
+data SavedGuess { closes_at: Int, entrant: Entrant, number: Number, time: SkyTime }
+data Opened { closes_at: Int, number: Number, cutoff: SkyTime }
+data Visit { entrant: Entrant, opened: Opened? = none }
+
+// Real times are in seconds.
+type Model {
+  keys: List<Text>,
+  closes_at: Int,
+  minutes: Int = 1_440,
+  visits: List<Visit> = [Visit { entrant: 0 }, Visit { entrant: 0 }],
+  guesses: List<SavedGuess> = [],
+  puzzles: Map<(Int, Number), List<SkyTime>> = Map(),
+}
+
+fn utc(seconds: Int) -> Text {
+  "{time.format(Moment.from_seconds(seconds)).first_bytes(16).replace("T", " ")} UTC"
+}
+
+fn Model.saved(self, entrant: Entrant, number: Int) -> SkyTime? {
+  @guesses.first_where(it => {
+    it.closes_at == @closes_at and it.entrant == entrant and it.number == number
+  })?.time
+}
+
+fn Model.log_in(edit self, seat: Seat, entrant: Entrant) {
+  expect can_log_in(seat.name, "p{entrant}", @keys[entrant])
+  @visits[Int(seat)] = Visit { entrant }
+}
+
+fn Model.open(edit self, seat: Seat, picked: Number?) {
+  entrant = @visits[Int(seat)].entrant
+  reply = send(seat.name, if picked is some(number) { "contest {number}" } else { "contest" })
+  unguessed = [1, 2, 3, 4, 5].filter(number => @saved(entrant, number) is none)
+  if picked is none and unguessed.is_empty() {
+    expect reply.starts_with("All five of your guesses are in.")
+    return
+  }
+
+  number = picked else Number(unguessed[0])
+  if @saved(entrant, number) is some(first) {
+    expect reply == "You've already guessed satellite {number}: {clock.show(first)}."
+    return
+  }
+
+  expect reply.starts_with("Contest satellite {number} of 5. Entries close at {utc(@closes_at)}.")
+  times = times_in(reply)
+  expect @puzzles.get_or_insert((@closes_at, number), times) == times
+  @visits[Int(seat)].opened = Opened { closes_at: @closes_at, number, cutoff: times[10] }
+}
+
+fn Model.guess(edit self, seat: Seat, aim: Aim) {
+  entrant = @visits[Int(seat)].entrant
+  Opened { closes_at, number, cutoff } = @visits[Int(seat)].opened.take() else {
+    expect send(seat.name, "12:00") == replies.no_round
+    return
+  }
+
+  guess = cutoff + match aim {
+    :near => 3_600
+    :far => -7_200
+    :hopeless => 30 * 86_400
+  }
+
+  reply = send(seat.name, clock.show(guess))
+  if closes_at != @closes_at {
+    expect reply.starts_with("Sorry, that's too late")
+  } else if @saved(entrant, number) is some(first) {
+    expect reply.starts_with("Sorry, the first guess is final.") and times_in(reply) == [first]
+  } else {
+    expect reply.starts_with("Your guess for satellite {number} is in: {clock.show(guess)}.")
+    @guesses.push(SavedGuess { closes_at, entrant, number, time: guess })
+  }
+}
+
+// The clock is always left at the start of a minute, so that no other step passes a closing.
+fn Model.move_clock(edit self, step: ClockStep) {
+  minutes = match step {
+    :ahead_a_little => 20
+    :ahead_a_lot => 1_500
+    :back => -90
+  }
+
+  now = (checkpoint().at / 60_000 + minutes) * 60
+  move_clock(Duration.from_ms(now * 1_000 - checkpoint().at))
+  wait(2s)
+  if now >= @closes_at { @closes_at = (now / (60 * @minutes) + 1) * 60 * @minutes }
+}
+
+fn Model.restart(edit self, is_hourly: Bool) {
+  kill()
+  @minutes = if is_hourly { 60 } else { 1_440 }
+  start_with_contest_minutes(@minutes)
+  for seat in Seat.all {
+    close(seat.name)
+    connect(seat.name)
+    @log_in(seat, @visits[Int(seat)].entrant)
+  }
+}
+
+fn error_of(guess: SavedGuess, rises: [SkyTime]) -> Int {
+  minutes = (F64(guess.time - rises[guess.number - 1]) / 60.0).abs().round()
+  minutes.to_int() else panic("it's a small number")
+}
+
+fn Model.check_results(self, seat: Seat) {
+  reply = send(seat.name, "results")
+  closed_at = @guesses.map(it => it.closes_at).filter(it => it < @closes_at).max() else {
+    expect reply == replies.no_results
+    return
+  }
+
+  expect reply.starts_with("The results of the contest that closed at {utc(closed_at)}:")
+  rises = times_in(reply).first_items(5)
+  guesses = @guesses.filter(it => it.closes_at == closed_at)
+  var totals = List<(Entrant, Int)>()  // in the order of their last guesses
+  for guess in guesses {
+    cutoff = (@puzzles.get((closed_at, guess.number)) else panic("it was opened"))[10]
+    expect cutoff <= rises[guess.number - 1] < cutoff + 86_400
+
+    own = guesses.filter(it => it.entrant == guess.entrant)
+    totals.retain(it => it.0 != guess.entrant)
+    totals.push((guess.entrant, own.sum(it => 10_000 / (10 + error_of(it, rises)))))
+  }
+
+  asker = @visits[Int(seat)].entrant
+  order = totals.sorted_by(it => -it.1)
+  rows = order.map(((entrant, total)) => {
+    "{1 + totals.count(it => it.1 > total)}. p{entrant} {total}"
+  })
+
+  var shown = copy rows.first_items(10)
+  if order.find_where(it => it.0 == asker) is some(index) and index >= 10 {
+    shown.append(["...", rows[index]])
+  }
+
+  expect standings_in(reply) == shown
+
+  asked = guesses.filter(it => it.entrant == asker).sorted_by(it => it.number)
+  expect times_in(reply)[5..] == asked.map(it => it.time)
+  expect numbers_before("minutes", reply.replace(" minute ", " minutes "))
+    == asked.map(it => error_of(it, rises))
+}
+
+test "whatever is guessed, and whatever the clock does, contests agree with a plain model" (
+  steps: Steps,
+) {
+  set_time_limit(120s)
+  with_server(() => {
+    keys = List.filled_by(12, entrant => register("p{entrant}"))
+    var model = Model { keys, closes_at: (checkpoint().at / 86_400_000 + 1) * 86_400 }
+    for seat in Seat.all { connect(seat.name) }
+
+    // Eleven entrants start with a guess each, so that the list is full. Then both connections
+    // have the last one's first satellite open.
+    for entrant in 0..11 {
+      model.log_in(:left, entrant)
+      model.open(:left, none)
+      model.guess(:left, Aim.all[entrant % 3])
+    }
+
+    for seat in Seat.all {
+      model.log_in(seat, 11)
+      model.open(seat, none)
+    }
+
+    // Each run ends with a closing, so that no guess goes unchecked.
+    for step in steps + [Step.move_clock(:ahead_a_lot)] {
+      match step {
+        :log_in(seat, entrant) => model.log_in(seat, entrant)
+        :open(seat, picked) => model.open(seat, picked)
+        :guess(seat, aim) => model.guess(seat, aim)
+        :move_clock(by) => model.move_clock(by)
+        :restart(is_hourly) => model.restart(is_hourly)
+      }
+
+      for seat in Seat.all { model.check_results(seat) }
+    }
+  })
+}
