@@ -4,13 +4,11 @@ import ./accounts { Login }
 import ./clock { SkyTime }
 import ./player { Name }
 import ./round { Puzzle, Verdict }
+import ./satellite_number { SatelliteNumber, satellite_count }
 import ./scoring
 import ./standings { Leaders, Standing, leaders_shown }
 
-pub const satellite_count = 5
 pub const minutes_per_day = 1_440
-
-pub type SatelliteNumber = Int where 1 <= it <= satellite_count
 
 // How often contests close, counting from midnight UTC.
 pub type ContestMinutes = Int

@@ -1,5 +1,6 @@
 import time
-import ./accounts { Accounts, Key }
+import ./accounts { Accounts }
+import ./key { Key }
 
 fn at(text: Str) -> Moment { time.parse(text) else panic("that isn't a time") }
 

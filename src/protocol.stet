@@ -1,20 +1,12 @@
 // Parses a line into a command.
 must not panic
 
-import ./accounts { Key }
 import ./clock { SkyTime, TimeOfDay }
-import ./contest { SatelliteNumber }
+import ./key { Key }
 import ./player { Name }
-import ./round { Puzzle }
+import ./satellite_number { SatelliteNumber }
 
 pub type Guess = exact(SkyTime) | after_cutoff(TimeOfDay)
-
-pub fn Guess.time_in(self, puzzle: Puzzle) -> SkyTime {
-  match self {
-    :exact(time) => time
-    :after_cutoff(time_of_day) => puzzle.next_time_at(time_of_day)
-  }
-}
 
 pub type Command =
   | play(Name?)

@@ -1,11 +1,13 @@
 // The words that players read. A reply has no line ending after its last line.
 import time
-import ./accounts { Key, LoginRefusal }
+import ./accounts { LoginRefusal }
 import ./clock { SkyTime }
-import ./contest { ContestPuzzle, Entered, Opening, Results, SatelliteNumber, satellite_count }
+import ./contest { ContestPuzzle, Entered, Opening, Results }
+import ./key { Key }
 import ./player { Name, PlayedRound, max_name_size, rounds_kept }
 import ./protocol { Mistake }
 import ./round { Puzzle, Verdict }
+import ./satellite_number { SatelliteNumber, satellite_count }
 import ./scoring
 import ./standings { Leaders, Standing }
 import ./state { Recorded }

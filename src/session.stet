@@ -2,13 +2,16 @@
 import server/rate
 import server/rules
 import server/saved_state
-import ./accounts { Key, Login }
+import ./accounts { Login }
 import ./allowance
-import ./contest { ContestMinutes, ContestPuzzle, SatelliteNumber }
+import ./clock { SkyTime }
+import ./contest { ContestMinutes, ContestPuzzle }
+import ./key { Key, random_key }
 import ./player { Name, PlayedRound }
 import ./protocol { Guess }
 import ./replies
 import ./round { Puzzle, Round, Verdict }
+import ./satellite_number { SatelliteNumber }
 import ./schedule
 import ./state { Recorded, State, database }
 
@@ -62,6 +65,13 @@ pub fn Session.play(edit self, new_name: Name?) -> Text {
   reply
 }
 
+fn time_meant(guess: Guess, puzzle: Puzzle) -> SkyTime {
+  match guess {
+    :exact(time) => time
+    :after_cutoff(time_of_day) => puzzle.next_time_at(time_of_day)
+  }
+}
+
 spec fn due_verdict(open: Round, guess: Guess) -> Verdict {
   match guess {
     :exact(time) => open.verdict_on(time)
@@ -89,7 +99,7 @@ pub fn Session.guess(edit self, guess: Guess) -> Finished? {
 
   :round(open) = replace(edit @open, :nothing) else return none
   name = @name else panic("a round only starts once the player has a name")
-  time = guess.time_in(open.puzzle)
+  time = time_meant(guess, open.puzzle)
   Finished { name, verdict: open.judge(time) }
 }
 
@@ -143,7 +153,7 @@ pub fn Session.save_round(self, take finished: Finished) -> Text {
 // Waits until the registration is on disk, and then logs in.
 pub fn Session.register(edit self, name: Name) -> Text {
   hold = allowance.hold_name(@source) else return replies.too_many_registrations
-  key = accounts.random_key()
+  key = random_key()
   outcome = database.change(rules.no_caller(), (state, _) => state.register(name, key)) catch e {
     Log.line("can't save a registration: {e}")
     if e.had_no_effect() { return replies.not_registered }
@@ -193,7 +203,7 @@ pub fn Session.contest(edit self, picked: SatelliteNumber?) -> Text {
 pub fn Session.enter_guess(edit self, guess: Guess) -> Text {
   :satellite(opened) = @open else return replies.no_round
   login = @login else panic("a satellite is only open while the player is logged in")
-  time = guess.time_in(opened.puzzle)
+  time = time_meant(guess, opened.puzzle)
   minutes = @contest_minutes
   outcome = database.change(rules.no_caller(), (state, tx) => {
     entered = state.contests.enter(login, opened, time, tx.now)

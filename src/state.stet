@@ -1,8 +1,9 @@
 // The saved data: each player's best rounds, the registered names and the contests.
 import server/saved_state
 import server/store
-import ./accounts { Accounts, Key, Login }
+import ./accounts { Accounts, Login }
 import ./contest { Contests }
+import ./key { Key }
 import ./player { Name, PlayedRound, Player, rounds_kept }
 import ./standings { Leaders, Standing, leaders_shown }
 
