@@ -32,20 +32,35 @@ fn random_contest(closes_at: Moment) -> Contest uses Random {
 }
 
 fn next_closing_time(now: Moment, minutes: ContestMinutes) -> Moment {
-  now.round_down(minutes * 1m) + minutes * 1m
+  claim now < result and result.seconds() - now.seconds() <= 60 * minutes
+  claim result.micros() % (60_000_000 * minutes) == 0
+
+  length = 60 * minutes
+  Moment.from_seconds((now.seconds().floor_div(length) + 1) * length)
 }
 
 type Guesses = [SkyTime?; satellite_count]
 
 fn total_score(guesses: Guesses, rises: [SkyTime]) -> Int {
+  claim result == scores_before(satellite_count, guesses, rises)
+
   var total = 0
   for index, guess in guesses {
+    invariant total == scores_before(index, guesses, rises)
+
     if guess is some(time) {
       total += scoring.score(scoring.minutes_off(time, rises[index]))
     }
   }
 
   total
+}
+
+spec fn scores_before(end: Int, guesses: Guesses, rises: [SkyTime]) -> Int {
+  range_list(0, end).sum(i => match (guesses.get(i), rises.get(i)) {
+    (some(some(guess)), some(rise)) => scoring.score(scoring.minutes_off(guess, rise))
+    (_, _) => 0
+  })
 }
 
 // One player's part in one contest. `turn` is the number of their last guess among all of its
@@ -145,9 +160,7 @@ pub fn Contests.enter(
 // Doing this at each guess leaves a player two entries at most, and spares a long pause at closing.
 fn Contests.forget_old_entries(edit self, name: Name) {
   latest = @closed?.at else return
-  for key in @entries.keys_in(:under(name)) {
-    if key.1 < latest { @entries.remove(key) }
-  }
+  _ = @entries.remove_range(:between(name, (name, latest)))
 }
 
 // `verdicts` has an item for each satellite if the asker took part, and is otherwise empty.
@@ -177,5 +190,49 @@ fn Closed.verdicts(self, guesses: Guesses) -> List<Verdict?> {
     guess = try guesses[index]
     rise = @rises[index]
     Verdict { guess, rise, minutes_off: scoring.minutes_off(guess, rise) }
+  })
+}
+
+// The rest is the store's rules, which compare the contests with how they were before a change.
+
+// Returns whether the open contest is as it was, unless its time has come and a later one has
+// opened. Its answers only go into the results then, and always do if it had a guess.
+pub fn Contests.has_kept_schedule(self, earlier: Contests, now: Moment) -> Bool {
+  if @open == earlier.open {
+    return @closed == earlier.closed and @guess_count >= earlier.guess_count
+  }
+
+  next = @open else return false
+  ended = earlier.open else return @closed == earlier.closed
+  has_right_results = if earlier.guess_count > 0 {
+    @closed is some(closed) and closed.at == ended.closes_at and closed.rises == ended.rises
+  } else {
+    @closed == earlier.closed
+  }
+
+  ended.closes_at <= now < next.closes_at and has_right_results
+}
+
+// Returns whether every saved guess is as it was, apart from those that are older than the results.
+pub inline fn Contests.has_kept_guesses(self, earlier: Contests) -> Bool {
+  @entries.all_changes(earlier.entries, (key, was, is_now) => match (was, is_now) {
+    (none, _) => true
+    (some(_), none) => @closed is some(closed) and key.1 < closed.at
+    (some(first), some(later)) => every i in 0..satellite_count {
+      first.guesses[i] is none or later.guesses[i] == first.guesses[i]
+    }
+  })
+}
+
+// Returns whether each entry that was added or edited is for the open contest, in time, scored
+// against that contest's rises, and the latest in turn.
+pub inline fn Contests.has_fair_entries(self, earlier: Contests, now: Moment) -> Bool {
+  @entries.all_changes(earlier.entries, (key, _, is_now) => match (is_now, @open) {
+    (none, _) => true
+    (some(_), none) => false
+    (some(entry), some(contest)) => key.1 == contest.closes_at
+      and now < contest.closes_at
+      and entry.total == total_score(entry.guesses, contest.rises)
+      and earlier.guess_count < entry.turn <= @guess_count
   })
 }

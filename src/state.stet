@@ -87,6 +87,19 @@ pub State is saved_state.Stored {
     keys_stay = after.accounts.has_kept_every_key(before.accounts)
     kept_keys_stay = tx.keeps_rule("a name's key never changes", keys_stay)
     proved require kept_keys_stay
+
+    on_schedule = after.contests.has_kept_schedule(before.contests, tx.now)
+    kept_on_schedule = tx.keeps_rule("a contest only changes by closing on time", on_schedule)
+    proved require kept_on_schedule
+
+    guesses_stay = after.contests.has_kept_guesses(before.contests)
+    kept_guesses_stay = tx.keeps_rule("a contest guess is final", guesses_stay)
+    proved require kept_guesses_stay
+
+    entries_are_fair = after.contests.has_fair_entries(before.contests, tx.now)
+    kept_entries_are_fair =
+      tx.keeps_rule("an entry is in time, and scored by its contest's rises", entries_are_fair)
+    proved require kept_entries_are_fair
   }
 }
 
