@@ -15,8 +15,17 @@ pub Accounts is store.Tables
 
 pub fn Accounts.new() -> Accounts { Accounts {} }
 
+spec fn Accounts.has_key(self, name: Name, key: Key) -> Bool {
+  @key_hashes.row(name) == key.hash_for(name)
+}
+
 // Returns none if the name is already registered.
 pub fn Accounts.register(edit self, name: Name, key: Key) -> Login? {
+  claim match result {
+    some(login) => login.name == name and old @key_hashes.row(name) is none and @has_key(name, key)
+    none => old @key_hashes.row(name) is not none and identical(self, old self)
+  }
+
   if @key_hashes.has(name) { return none }
 
   @key_hashes.insert(name, key.hash_for(name))
@@ -24,6 +33,8 @@ pub fn Accounts.register(edit self, name: Name, key: Key) -> Login? {
 }
 
 pub fn Accounts.log_in(self, name: Name, key: Key) -> Login {
+  claim if @has_key(name, key) { succeeds and result.name == name } else { fails }
+
   saved = @key_hashes.get(name) else fail LoginRefusal.not_registered
   if not sha256.constant_time_eq(saved, key.hash_for(name)) { fail LoginRefusal.wrong_key }
 

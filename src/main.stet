@@ -7,8 +7,11 @@ import system
 import tasks
 import server/listener
 import server/saved_state
+import ./accounts { Accounts }
 import ./contest { ContestMinutes }
+import ./key { Key }
 import ./orbit
+import ./replies
 import ./round { Round }
 import ./schedule
 import ./session { Session }
@@ -21,6 +24,12 @@ claim never uses orbit.random_satellite except [round.random_round]
 // Only a guess can get at a round's answer, unless the round was drawn for a contest.
 claim never uses Round.judge except [Session.guess]
 claim never uses Round.into_puzzle_and_answer except [contest.random_contest]
+
+// A key is only written out in the reply to its registration.
+claim never uses Key.expose except [replies.registered, replies.maybe_registered]
+
+// A login only comes from a key, or from a registration that's being saved.
+claim never uses Accounts.register except [Session.register]
 
 data Options is cli.Cli {
   listen: net.Address,  // where players connect

@@ -10,6 +10,8 @@ pub fn catch_up(minutes: ContestMinutes) {
   if not database.state().contests.is_due(Clock.now()) { return }
 
   database.change(rules.no_caller(), (state, tx) => {
+    claim state.has_same_rounds(old state)
+
     tx.allow_when_full()
     state.contests.keep_schedule(tx.now, minutes)
   })

@@ -2,7 +2,7 @@
 import server/rate
 import server/rules
 import server/saved_state
-import ./accounts { Login }
+import ./accounts { Accounts, Login }
 import ./allowance
 import ./clock { SkyTime }
 import ./contest { ContestMinutes, ContestPuzzle }
@@ -13,7 +13,7 @@ import ./replies
 import ./round { Puzzle, Round, Verdict }
 import ./satellite_number { SatelliteNumber }
 import ./schedule
-import ./state { Recorded, State, database }
+import ./state { Recorded, Registration, State, database }
 
 // What a guess would be for.
 unique type Open = nothing | round(Round) | satellite(ContestPuzzle)
@@ -43,6 +43,7 @@ pub fn Session.has_open_satellite(self) -> Bool { @open is :satellite(_) }
 // Starts a round, and drops whatever is still open. Playing under another name logs out.
 pub fn Session.play(edit self, new_name: Name?) -> Text {
   claim @name == (new_name else old @name)
+  claim @login == if @name == old @name { old @login } else { none }
 
   // The round that's left open is a new one, and it's the one that the player is shown.
   claim match @open {
@@ -85,7 +86,7 @@ pub unique type Finished { name: Name, pub readonly verdict: Verdict } must fini
 // Returns none if no round is open.
 pub fn Session.guess(edit self, guess: Guess) -> Finished? {
   // A guess always ends the round.
-  claim @open is :nothing and @name == old @name
+  claim @open is :nothing and @name == old @name and @login == old @login
 
   // It gets the open round's own verdict, under the player's own name.
   claim match old @open {
@@ -152,9 +153,22 @@ pub fn Session.save_round(self, take finished: Finished) -> Text {
 
 // Waits until the registration is on disk, and then logs in.
 pub fn Session.register(edit self, name: Name) -> Text {
+  // The connection is only logged in once the store has saved the key that it's shown.
+  claim (identical(self, old self) and is_refusal_to_register(result, name))
+    or any saved_state.Database<State>.change<Registration>() returned :registered(login) {
+      @is_fresh_from(login)
+        and any State.register(_, saved_name, key) returned :registered(_) {
+          saved_name == name and result == replies.registered(name, key)
+        }
+    }
+
   hold = allowance.hold_name(@source) else return replies.too_many_registrations
   key = random_key()
-  outcome = database.change(rules.no_caller(), (state, _) => state.register(name, key)) catch e {
+  outcome = database.change(rules.no_caller(), (state, _) => {
+    claim state.has_same_rounds(old state)
+
+    state.register(name, key)
+  }) catch e {
     Log.line("can't save a registration: {e}")
     if e.had_no_effect() { return replies.not_registered }
 
@@ -173,7 +187,18 @@ pub fn Session.register(edit self, name: Name) -> Text {
   }
 }
 
+spec fn is_refusal_to_register(reply: Str, name: Name) -> Bool {
+  reply == replies.too_many_registrations
+    or reply == replies.name_taken
+    or reply == replies.no_room_to_register
+    or reply == replies.not_registered
+    or any random_key() returned key { reply == replies.maybe_registered(name, key) }
+}
+
 pub fn Session.log_in(edit self, name: Name, key: Key) -> Text {
+  claim (last Accounts.log_in(_, name, key) returned login and @is_fresh_from(login))
+    or (Accounts.log_in(_, name, key) failed _ and identical(self, old self))
+
   login = database.state().accounts.log_in(name, key) catch reason {
     return replies.login_refusal(reason)
   }
@@ -181,6 +206,8 @@ pub fn Session.log_in(edit self, name: Name, key: Key) -> Text {
   @switch_to(login)
   replies.logged_in(name)
 }
+
+spec fn Session.is_fresh_from(self, login: Login) -> Bool { @login == login and @open is :nothing }
 
 fn Session.switch_to(edit self, login: Login) {
   @name = login.name

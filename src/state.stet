@@ -145,6 +145,14 @@ pub fn State.record(edit self, name: Name, played: PlayedRound) -> Recorded {
 pub type Registration = registered(Login) | name_taken | table_full
 
 pub fn State.register(edit self, name: Name, key: Key) -> Registration {
+  // A registration is only turned away for the reason that it gives, and then changes nothing.
+  claim match result {
+    :registered(login) => Accounts.register(_, name, key) returned some(_) and login.name == name
+    :name_taken => Accounts.register(_, name, key) returned none and identical(self, old self)
+    :table_full =>
+      @players.row(name) is none and @players.size() >= max_players and identical(self, old self)
+  }
+
   is_new = not @players.has(name)
   if is_new and @players.size() >= max_players { return :table_full }
 
@@ -156,6 +164,17 @@ pub fn State.register(edit self, name: Name, key: Key) -> Registration {
 pub spec fn State.has_same_players_except(self, earlier: State, name: Name) -> Bool {
   every other: Name {
     if other != name { identical(@players.row(other), earlier.players.row(other)) }
+  }
+}
+
+// Everyone has the same best rounds, and the same turn among equals.
+pub spec fn State.has_same_rounds(self, earlier: State) -> Bool {
+  every name: Name {
+    identical(@players.row(name), earlier.players.row(name))
+      or (earlier.players.row(name) is none
+        and @players.row(name) is some(holder)
+        and holder.best.is_empty()
+        and holder.arrival() is none)
   }
 }
 

@@ -27,6 +27,13 @@ pub fn handle_connection(edit connection: listener.Connection, contest_minutes: 
   // A round is played under the name that was just typed, if there was one.
   claim before Session.play(_, name) { last protocol.parse returned :play(typed) and name == typed }
 
+  // Logging in takes the name and the key that were just typed.
+  claim before Session.log_in(_, name, key) {
+    last protocol.parse returned :login(typed_name, typed_key)
+      and name == typed_name
+      and key == typed_key
+  }
+
   // Each round that's judged is then handed to the store, even if the connection fails.
   claim after Session.guess() returned some(_) { Session.save_round called }
 
