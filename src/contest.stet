@@ -3,7 +3,7 @@ import server/store
 import ./accounts { Login }
 import ./clock { SkyTime }
 import ./player { Name }
-import ./round { Puzzle, Verdict }
+import ./round { Puzzle, Round, Verdict }
 import ./satellite_number { SatelliteNumber, satellite_count }
 import ./scoring
 import ./standings { Leaders, Standing, leaders_shown }
@@ -21,14 +21,25 @@ type Contest { closes_at: Moment, puzzles: List<Puzzle>, rises: List<SkyTime> }
 pub Contest is store.Row
 
 fn random_contest(closes_at: Moment) -> Contest uses Random {
+  // Each puzzle is saved with its own answer.
+  claim result.closes_at == closes_at and are_from_rounds(result.puzzles, result.rises)
+
   var puzzles = List<Puzzle>(), rises = List<SkyTime>()
-  for _ in 0..satellite_count {
+  for drawn in 0..satellite_count {
+    invariant puzzles.size == drawn and are_from_rounds(puzzles, rises)
+
     (puzzle, rise) = round.random_round().into_puzzle_and_answer()
     puzzles.push(puzzle)
     rises.push(rise)
   }
 
   Contest { closes_at, puzzles, rises }
+}
+
+spec fn are_from_rounds(puzzles: [Puzzle], rises: [SkyTime]) -> Bool {
+  puzzles.size == rises.size and every i in 0..puzzles.size {
+    any Round.into_puzzle_and_answer() returned pair { pair.0 == puzzles[i] and pair.1 == rises[i] }
+  }
 }
 
 fn next_closing_time(now: Moment, minutes: ContestMinutes) -> Moment {
@@ -116,6 +127,18 @@ pub type Opening = puzzle(ContestPuzzle) | guessed(SatelliteNumber, SkyTime) | a
 
 // Finds the satellite that was picked, or else the first that the player hasn't guessed.
 pub fn Contests.opening(self, login: Login, picked: SatelliteNumber?) -> Opening {
+  // Everyone gets the open contest's own puzzles, and no guesses but their own.
+  claim @open is some(open) and match result {
+    :puzzle(opened) => opened.closes_at == open.closes_at
+      and opened.puzzle == open.puzzles[opened.number - 1]
+      and @saved_guess(login, opened) is none
+      and (picked is none or picked == opened.number)
+    :guessed(number, guess) =>
+      picked == number and @guesses(login.name, open.closes_at)[number - 1] == guess
+    :all_guessed =>
+      picked is none and @guesses(login.name, open.closes_at).all(guess => guess is not none)
+  }
+
   contest = @open else panic("the schedule is kept before a satellite is opened")
   guesses = @guesses(login.name, contest.closes_at)
   index = match picked {
@@ -133,6 +156,10 @@ fn Contests.guesses(self, name: Name, closes_at: Moment) -> Guesses {
   @entries.get((name, closes_at))?.guesses else [none; satellite_count]
 }
 
+spec fn Contests.saved_guess(self, login: Login, opened: ContestPuzzle) -> SkyTime? {
+  (try @entries.row((login.name, opened.closes_at))).guesses[opened.number - 1]
+}
+
 // What became of a guess. None of these says how good it was.
 pub type Entered = saved | already_guessed(SkyTime) | late
 
@@ -143,6 +170,28 @@ pub fn Contests.enter(
   guess: SkyTime,
   now: Moment,
 ) -> Entered {
+  // The outcome is settled by the time and by any earlier guess, and so not by the answer.
+  claim (result is :late)
+    == not (old @open is some(open) and open.closes_at == opened.closes_at and now < open.closes_at)
+  claim match result {
+    :saved => (old self).saved_guess(login, opened) is none and @saved_guess(login, opened) == guess
+    :already_guessed(first) =>
+      (old self).saved_guess(login, opened) == first and identical(self, old self)
+    :late => identical(self, old self)
+  }
+
+  // Nobody else's entry changes, and nor does the player's guess at any other satellite.
+  claim every key: (Name, Moment) {
+    if key.0 != login.name { @entries.row(key) == old @entries.row(key) }
+  }
+
+  claim if result is :saved and @entries.row((login.name, opened.closes_at)) is some(entry) {
+    every i in 0..satellite_count {
+      i == opened.number - 1
+        or entry.guesses[i] == (old self).guesses(login.name, opened.closes_at)[i]
+    }
+  }
+
   contest = @open else return :late
   if contest.closes_at != opened.closes_at or now >= contest.closes_at { return :late }
 
@@ -152,8 +201,8 @@ pub fn Contests.enter(
   guesses[opened.number - 1] = guess
   @guess_count += 1
   entry = Entry { guesses, total: total_score(guesses, contest.rises), turn: @guess_count }
-  @entries.put((login.name, contest.closes_at), entry)
   @forget_old_entries(login.name)
+  @entries.put((login.name, contest.closes_at), entry)
   :saved
 }
 
@@ -168,6 +217,20 @@ pub data Results { contest: Closed, leaders: Leaders, verdicts: List<Verdict?> }
 
 // Returns none until a contest that had a guess has closed.
 pub fn Contests.results(self, asker: Name?) -> Results? {
+  // The rises are the closed contest's, and so are the totals and the guesses.
+  claim result?.contest == @closed
+  claim if result is some(shown) {
+    every row in shown.leaders.listed { @is_true_total(row, shown.contest) }
+      and (if shown.leaders.own is some(row) {
+        row.name == asker and @is_true_total(row, shown.contest)
+      })
+      and shown.verdicts == match asker {
+        some(name) if @entries.row((name, shown.contest.at)) is some(entry) =>
+          shown.contest.verdicts(entry.guesses)
+        else => []
+      }
+  }
+
   contest = try @closed
   first_rows = @entries.all_by(it => it.rank).under(contest.at).limit(leaders_shown).to_list()
   listed = first_rows.map(((key, entry)) => @standing(key.0, contest.at, entry.total))
@@ -179,6 +242,10 @@ pub fn Contests.results(self, asker: Name?) -> Results? {
   Results { contest, leaders: Leaders(listed, none), verdicts: [] }
 }
 
+spec fn Contests.is_true_total(self, row: Standing, contest: Closed) -> Bool {
+  @entries.row((row.name, contest.at))?.total == row.total
+}
+
 // Equal totals share a place. The index counts the higher ones without visiting them.
 fn Contests.standing(self, name: Name, closed_at: Moment, total: Int) -> Standing {
   higher = @entries.all_by(it => it.rank).under(closed_at).before((closed_at, -total)).count()
@@ -186,11 +253,37 @@ fn Contests.standing(self, name: Name, closed_at: Moment, total: Int) -> Standin
 }
 
 fn Closed.verdicts(self, guesses: Guesses) -> List<Verdict?> {
+  claim result.size == satellite_count
+  claim every i in 0..satellite_count {
+    result[i]?.guess == guesses[i]
+      and if result[i] is some(verdict) {
+        verdict.rise == @rises[i]
+          and verdict.minutes_off == scoring.minutes_off(verdict.guess, verdict.rise)
+      }
+  }
+
   List.filled_by(satellite_count, index => {
     guess = try guesses[index]
     rise = @rises[index]
     Verdict { guess, rise, minutes_off: scoring.minutes_off(guess, rise) }
   })
+}
+
+// The open contest's answers, and the totals that come from them, make no difference to which
+// satellite a player is shown.
+pub proof fn opening_ignores_the_answers(
+  one: Contests,
+  other: Contests,
+  login: Login,
+  picked: SatelliteNumber?,
+) {
+  claim if one.open is some(a)
+      and other.open is some(b)
+      and a.closes_at == b.closes_at
+      and a.puzzles == b.puzzles
+      and one.guesses(login.name, a.closes_at) == other.guesses(login.name, b.closes_at) {
+    one.opening(login, picked) == other.opening(login, picked)
+  }
 }
 
 // The rest is the store's rules, which compare the contests with how they were before a change.

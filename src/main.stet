@@ -8,7 +8,7 @@ import tasks
 import server/listener
 import server/saved_state
 import ./accounts { Accounts }
-import ./contest { ContestMinutes }
+import ./contest { ContestMinutes, Contests }
 import ./key { Key }
 import ./orbit
 import ./replies
@@ -30,6 +30,9 @@ claim never uses Key.expose except [replies.registered, replies.maybe_registered
 
 // A login only comes from a key, or from a registration that's being saved.
 claim never uses Accounts.register except [Session.register]
+
+// Only a player's own guess is entered for them.
+claim never uses Contests.enter except [Session.enter_guess]
 
 data Options is cli.Cli {
   listen: net.Address,  // where players connect

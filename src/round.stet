@@ -113,4 +113,8 @@ pub fn Round.judge(take self, guess: SkyTime) -> Verdict {
 }
 
 // This is for a contest, which saves the answer and judges many guesses against it.
-pub fn Round.into_puzzle_and_answer(take self) -> (Puzzle, SkyTime) { (@puzzle, @next_rise) }
+pub fn Round.into_puzzle_and_answer(take self) -> (Puzzle, SkyTime) {
+  claim result.0 == old @puzzle and result.1 == old @next_rise
+
+  (@puzzle, @next_rise)
+}

@@ -5,7 +5,7 @@ import server/saved_state
 import ./accounts { Accounts, Login }
 import ./allowance
 import ./clock { SkyTime }
-import ./contest { ContestMinutes, ContestPuzzle }
+import ./contest { ContestMinutes, ContestPuzzle, Contests, Entered }
 import ./key { Key, random_key }
 import ./player { Name, PlayedRound }
 import ./protocol { Guess }
@@ -38,6 +38,10 @@ pub spec fn Session.open_puzzle(self) -> Puzzle? {
   if @open is :round(open) { open.puzzle } else { none }
 }
 
+pub spec fn Session.open_satellite(self) -> ContestPuzzle? {
+  if @open is :satellite(opened) { opened } else { none }
+}
+
 pub fn Session.has_open_satellite(self) -> Bool { @open is :satellite(_) }
 
 // Starts a round, and drops whatever is still open. Playing under another name logs out.
@@ -67,6 +71,12 @@ pub fn Session.play(edit self, new_name: Name?) -> Text {
 }
 
 fn time_meant(guess: Guess, puzzle: Puzzle) -> SkyTime {
+  claim if guess is :exact(time) { result == time }
+  claim if guess is :after_cutoff(time_of_day) {
+    result % clock.seconds_per_day == time_of_day
+      and 0 <= result - puzzle.cutoff < clock.seconds_per_day
+  }
+
   match guess {
     :exact(time) => time
     :after_cutoff(time_of_day) => puzzle.next_time_at(time_of_day)
@@ -217,6 +227,23 @@ fn Session.switch_to(edit self, login: Login) {
 
 // Opens a contest satellite, in place of any open round.
 pub fn Session.contest(edit self, picked: SatelliteNumber?) -> Text {
+  claim @name == old @name and @login == old @login
+
+  // The reply is what was looked up for this login, and a satellite is only left open if it's
+  // shown.
+  claim ((result == replies.no_login or result == replies.contest_unavailable)
+      and identical(self, old self))
+    or any Contests.opening(_, login, number) returned opening {
+      login == @login
+        and number == picked
+        and result == replies.opening(opening)
+        and if opening is :puzzle(opened) {
+          @open_satellite() == opened
+        } else {
+          identical(self, old self)
+        }
+    }
+
   login = @login else return replies.no_login
   schedule.catch_up(@contest_minutes) catch _ { return replies.contest_unavailable }
 
@@ -228,11 +255,34 @@ pub fn Session.contest(edit self, picked: SatelliteNumber?) -> Text {
 // Guesses the open contest satellite, and waits until that's on disk. If the disk fails, the
 // satellite stays open.
 pub fn Session.enter_guess(edit self, guess: Guess) -> Text {
+  claim @name == old @name and @login == old @login
+  claim @open is :nothing or identical(self, old self)
+
+  // What's entered is this guess, at the open satellite, for the player who's logged in.
+  claim before Contests.enter(_, login, opened, time, _) {
+    old @login == login
+      and old @open_satellite() == opened
+      and time == time_meant(guess, opened.puzzle)
+  }
+
+  // The player only hears that it's in once the store has saved it.
+  claim match old @open_satellite() {
+    some(opened) => any saved_state.Database<State>.change<Entered>() returned outcome {
+      result == replies.entered(opened, time_meant(guess, opened.puzzle), outcome)
+        and Contests.enter returned outcome
+    }
+      or (saved_state.Database.change failed _
+        and (result == replies.guess_not_saved or result == replies.guess_maybe_saved))
+    none => result == replies.no_round
+  }
+
   :satellite(opened) = @open else return replies.no_round
   login = @login else panic("a satellite is only open while the player is logged in")
   time = time_meant(guess, opened.puzzle)
   minutes = @contest_minutes
   outcome = database.change(rules.no_caller(), (state, tx) => {
+    claim state.has_same_rounds(old state)
+
     entered = state.contests.enter(login, opened, time, tx.now)
 
     // Nobody is told that they're late while a clock that's set back could reopen the contest.
@@ -271,6 +321,13 @@ pub fn Session.leaders(self) -> Text {
 }
 
 pub fn Session.results(self) -> Text {
+  // The reply comes from the saved results alone.
+  claim result == replies.contest_unavailable
+    or any Contests.results(_, asker) returned found {
+      asker == @name
+        and result == if found is some(shown) { replies.results(shown) } else { replies.no_results }
+    }
+
   schedule.catch_up(@contest_minutes) catch _ { return replies.contest_unavailable }
 
   replies.results(database.state().contests.results(@name) else return replies.no_results)

@@ -24,6 +24,10 @@ pub fn handle_connection(edit connection: listener.Connection, contest_minutes: 
     last protocol.parse returned :guess(typed) and guess == typed and has_sent_puzzle_of(visit)
   }
 
+  claim before Session.enter_guess(visit, guess) {
+    last protocol.parse returned :guess(typed) and guess == typed and has_sent_satellite_of(visit)
+  }
+
   // A round is played under the name that was just typed, if there was one.
   claim before Session.play(_, name) { last protocol.parse returned :play(typed) and name == typed }
 
@@ -87,6 +91,7 @@ pub fn handle_connection(edit connection: listener.Connection, contest_minutes: 
   var visit = Session.new(connection.source(), contest_minutes), has_sent_command = false
   loop {
     invariant has_sent_puzzle_of(visit)
+    invariant has_sent_satellite_of(visit)
 
     connection.mark_idle()  // A shutdown doesn't wait for a connection that is between requests.
     line = connection.read_line(max_line_size)
@@ -157,6 +162,16 @@ spec fn has_sent_puzzle_of(visit: Session) -> Bool {
     last Session.play returned reply
       and reply == replies.puzzle(puzzle)
       and any listener.Connection.send(_, bytes) returned _ { is_line(bytes, reply) }
+  } else {
+    true
+  }
+}
+
+spec fn has_sent_satellite_of(visit: Session) -> Bool {
+  if visit.open_satellite() is some(opened) {
+    any listener.Connection.send(_, bytes) returned _ {
+      is_line(bytes, replies.opening(:puzzle(opened)))
+    }
   } else {
     true
   }
