@@ -10,13 +10,13 @@ import time
 ADDRESS = ("127.0.0.1", int(os.environ["PORT"]))
 
 
-def connect_without_reading(line):
+def connect_without_reading(key, line):
     hog = socket.socket()
     hog.setsockopt(socket.SOL_SOCKET, socket.SO_RCVBUF, 2048)
     hog.connect(ADDRESS)
     hog.setblocking(False)
     with contextlib.suppress(ConnectionError):  # A full server may already have turned it away.
-        hog.send(b"play straggler\n" + f"{line}\n".encode() * 30_000)
+        hog.send(f"login straggler {key}\n".encode() + f"{line}\n".encode() * 30_000)
     return hog
 
 
@@ -44,11 +44,14 @@ def check_flood_of(line):
         for number in range(10):
             play_round(player, f"leader-{number}")
         play_round(player, "straggler", "day 9999 00:00")
+        player.write("register straggler\n")
+        player.flush()
+        key = [player.readline() for _ in range(2)][0].split()[-1]
 
         with contextlib.ExitStack() as hogs:
             for batch in range(20):
                 for _ in range(25):
-                    hogs.enter_context(connect_without_reading(line))
+                    hogs.enter_context(connect_without_reading(key, line))
                 time.sleep(0.15)
                 play_round(player, f"player-{batch}")
 
@@ -61,4 +64,6 @@ def check_flood_of(line):
 
 # There's a line for each kind of reply.
 for line in ["top", "help", "play hog", "12:00", "best leader-0", "hlep"]:
+    check_flood_of(line)
+for line in ["register straggler", "contest", "results"]:
     check_flood_of(line)

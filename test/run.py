@@ -13,10 +13,14 @@ PORT = int(os.environ["PORT"])
 
 # A round's replies have to match these in full, which leaves no room for an orbital element.
 TIME = r"day (\d+) (\d\d):(\d\d):(\d\d)"
-PUZZLE = re.compile(
-    rf"A new satellite! Its last 10 rises were:\n +{TIME}\n"
+SIGHTINGS = (
+    rf"Its last 10 rises were:\n +{TIME}\n"
     rf"( +{TIME} +\d+h \d\dm \d\ds later\n){{9}}"
     rf"The cutoff is {TIME}\. When does it next rise\? \(HH:MM\)\n"
+)
+PUZZLE = re.compile(f"A new satellite! {SIGHTINGS}")
+CONTEST_PUZZLE = re.compile(
+    rf"Contest satellite [1-5] of 5\. Entries close at \d{{4}}-\d\d-\d\d 00:00 UTC\.\n{SIGHTINGS}"
 )
 VERDICT = re.compile(
     rf"It rose on {TIME}, and you said {TIME}\.\n"
@@ -136,6 +140,14 @@ def check_that_each_address_can_register_500_names():
     assert is_registered("member-500", "127.0.0.5")
 
 
+def check_that_a_contest_shows_only_its_puzzles():
+    with Client() as client:
+        assert "Your key is" in client.ask("register entrant", 2)
+        for number in range(1, 6):
+            puzzle = client.ask(f"contest {number}", 13)
+            assert CONTEST_PUZZLE.fullmatch(puzzle), puzzle
+
+
 with running_server():
     names = [f"player-{number}" for number in range(100)]
     with ThreadPoolExecutor(len(names)) as players:
@@ -150,6 +162,7 @@ with running_server():
     check_that_a_flood_of_rounds_holds_nobody_up()
     check_that_each_address_has_its_own_names()
     check_that_each_address_can_register_500_names()
+    check_that_a_contest_shows_only_its_puzzles()
 
 with running_server():
     check_leaders(results)
