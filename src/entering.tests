@@ -1,9 +1,11 @@
 // These tests enter contests on the real main.
 import tasks
-import server/scenarios { checkpoint, power_loss, run_command, set_disk_fault, start, wait }
+import server/scenarios {
+  checkpoint, power_loss, run_command, set_disk_fault, start, wait, write_file,
+}
 import ./client {
-  can_log_in, connect, log_in_again, receive, register, send, set_clock, start_with_contest_minutes,
-  times_in, with_server,
+  best_errors, can_log_in, connect, log_in_again, receive, register, send, set_clock,
+  start_with_contest_minutes, times_in, top_rows, with_server,
 }
 import ./clock
 import ./main
@@ -294,5 +296,23 @@ test "whatever fails as a contest closes, its results are final, and count each 
     if is_in(answer) { expect final.contains("Satellite 2: day 2 12:00:00") }
     if results.starts_with("The results") { expect final == results }
     expect closing_time("ann") == "03-03 00:00"
+  })
+}
+
+// The last build without contests saved these files. Bo, Ann and Cy had each played a round.
+const older_data = embed "../test/before-contests/"
+
+test "data from before there were contests opens, and its players can register and enter" {
+  scenarios.run(main.main, autostart: false, settings: ["--listen", "127.0.0.1:8090"], () => {
+    for (name, bytes) in older_data { write_file("data/{name}", bytes) }
+    start([])
+    key = register("ann")
+    _ = send("ann", "contest")
+    expect is_in(send("ann", "day 1 12:00"))
+
+    start([])
+    log_in_again("ann", key)
+    expect saved_guess("ann", 1) == "day 1 12:00:00." and best_errors("ann", "cy") == [858]
+    expect top_rows("ann") == ["1. cy 11", "2. bo 0", "2. ann 0"]
   })
 }

@@ -5,7 +5,7 @@ import server/scenarios {
   write_bytes_until, write_file,
 }
 import ./client {
-  best_errors, numbers_before, connect, expect_top_before_and_after_a_restart, fill_table_with_ties,
+  best_errors, connect, expect_top_before_and_after_a_restart, fill_table_with_ties, numbers_before,
   play_off_by, receive, restart_and_reconnect, send, times_in, top_rows, top_rows_for, with_server,
 }
 import ./clock { SkyTime }

@@ -1,0 +1,2 @@
+
+1094933534 1726 7 2 1415
