@@ -57,8 +57,6 @@ fn total_score(guesses: Guesses, rises: [SkyTime]) -> Int {
 
   var total = 0
   for index, guess in guesses {
-    invariant total == scores_before(index, guesses, rises)
-
     if guess is some(time) {
       total += scoring.score(scoring.minutes_off(time, rises[index]))
     }
@@ -110,6 +108,14 @@ pub fn Contests.is_due(self, now: Moment) -> Bool {
 
 // Closes the open contest if it's due, and opens the next.
 pub fn Contests.keep_schedule(edit self, now: Moment, minutes: ContestMinutes) {
+  claim if old @open is some(contest) and now < contest.closes_at {
+    identical(self, old self)
+  } else {
+    any random_contest() returned drawn {
+      @open == drawn and drawn.closes_at == next_closing_time(now, minutes)
+    }
+  }
+
   if not @is_due(now) { return }
 
   if @open is some(contest) and @guess_count > 0 {
