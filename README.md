@@ -1,6 +1,6 @@
 # Guess the Rise
 
-A line-by-line game over TCP. The server invents a satellite, lists its last ten rises, and scores your prediction of the next one. It keeps each player's five best rounds.
+A line-by-line game over TCP. The server invents a satellite, lists its last ten rises, and scores your prediction of the next one. It keeps each player's five best rounds, and holds a daily contest.
 
     stet build
     tmp/main --listen 127.0.0.1:7000 --data data
@@ -32,16 +32,42 @@ Then connect with any line client, such as `nc 127.0.0.1 7000`. A round goes lik
 | `day 212 16:15` | guess a time on a given day |
 | `best [NAME]` | see your best rounds, or another player's |
 | `top` | see the ten players whose best rounds add up to the most, and your own place if you aren't among them |
+| `register NAME` | claim a name for the contest, get its key, and log in |
+| `login NAME KEY` | log in again. `play` under another name logs out |
+| `contest` or `contest 4` | open the first contest satellite that you haven't guessed, or pick one |
+| `results` | see the answers and standings of the last contest that had a guess, and your own guesses |
 | `help`, `quit` | list the commands, or leave |
 
 The score is 10,000 / (10 + minutes off), rounded down. So it's 1,000 if you're spot on, and 500 if you're ten minutes off.
 
 Equal totals share a place, so places may run 1, 1, 3. Whoever reached the total first is listed first.
 
+## The contest
+Everyone gets the same five satellites, and one guess at each. The first guess that's saved is final, and there's no verdict until the contest closes:
+
+    register ann
+    You're registered and logged in as ann. Your key is nzwey4t2pt3uzlkf
+    Keep it safe, since it won't be shown again. To log in, type 'login ann' and the key.
+    contest 4
+    Contest satellite 4 of 5. Entries close at 2027-03-02 00:00 UTC.
+    Its last 10 rises were:
+      …
+    The cutoff is day 212 15:33:00. When does it next rise? (HH:MM)
+    16:15
+    Your guess for satellite 4 is in: day 212 16:15:00. Type 'contest' to go on, and 'results' once the contest has closed.
+
+The standings go by the total of the scores. Among equals, whoever's last guess was saved first is listed first. Registering and contests don't change `best` or `top`, and anyone can still `play` under any name.
+
+A contest closes at midnight UTC, and the next one opens. With `--contest-minutes N`, they close every N minutes from midnight instead, where N has to be a positive divisor of 1,440. A contest that's already open keeps its closing time.
+
+- **A lost key is gone.** It's shown once, and the server only keeps a hash of it, so nobody can log in to that name again.
+- **One person could register several names,** and so get several tries at each satellite.
+- Keys aren't encrypted on their way to or from the server, and the open contest's answers are in the data folder.
+
 ## What's proved
 **Secrets**
 - A round keeps nothing of its satellite but the sightings and the answer, and the puzzle that you read depends on the satellite only through the sightings (src/secrecy.stet).
-- Apart from the goodbye when it's cut off, a connection is sent nothing but fixed words, and the replies that were made for `play`, a guess, `best`, `top` or a mistake. The replies to `best` and `top` come from the table alone, and not from the open round.
+- Apart from the goodbye when it's cut off, a connection is sent nothing but fixed words, and the replies that were made for its commands, its guesses and its mistakes. The replies to `best` and `top` come from the table alone, and not from the open round.
 - These proofs say nothing of how long a reply takes, or of a panic's message, which is logged.
 
 **The puzzle**
@@ -58,8 +84,8 @@ Equal totals share a place, so places may run 1, 1, 3. Whoever reached the total
 
 **Best rounds** (these assume that the library's store works)
 - A guess records its own error and the date, once, under the name that you played as. That's tried even if the verdict can't be sent, unless your address is out of names. That nothing else is added to your own rounds along with it is only tested.
-- The change that saves a round leaves every other player's best rounds and total as they were, whichever methods it calls. No saved change edits two players, which the store also checks each time.
-- A name only counts toward your address's limit if it was added, or you were told that it may have been. Whether a failed save gets "couldn't be saved" or "may not have been saved" is only tested.
+- The change that saves a round leaves every other player's best rounds and total as they were, whichever methods it calls. No saved change edits two players' best rounds, which the store also checks each time.
+- A round's name only counts toward your address's limit if it was added, or you were told that it may have been. Whether a failed save gets "couldn't be saved" or "may not have been saved" is only tested.
 - You're only told that a round is among your best once the store has saved it in that place, and only told that it isn't if you have five that are as good. The wording of those messages is only tested.
 - A player's best rounds are in order. No saved change makes them worse, or removes one unless better rounds leave no room for it. The store also checks those two rules at each change.
 
@@ -70,10 +96,26 @@ Equal totals are listed by turn, which says when each player reached the total.
 - A player who reaches a new total gets a later turn than any that was given out before. The store also checks these rules at each change.
 - Adding up a total, listing the players by total and turn, and counting their places are only tested.
 
+**Names and keys** (these assume the same)
+- `login` succeeds exactly when the hash of the name and key that were read from your line is the one that's saved for that name. `register` only logs you in once the store has saved the hash of the key that you're shown. When either is refused, your login and open round stay as they were. The hashing, and the wording of the replies, are only tested.
+- No saved change replaces or removes a key. The store also checks this at each change.
+- `play` under another name logs out, and a connection that's logged in always has that name.
+- Registering, guessing in a contest and closing one leave everyone's best rounds, total and turn as they were.
+
+**The contest** (these assume the same)
+- Each puzzle is saved with its own answer, and `contest` replies with the saved puzzle, whoever asks. Its answer makes no difference to that reply.
+- A guess is entered for the player who's logged in, at a satellite that their connection was sent. Unless the disk fails, it's taken exactly when that satellite's contest is still open and they haven't guessed it. So whether it's taken doesn't depend on the answer.
+- You're only told that a guess is in once the store has saved it. It changes nobody else's entry, and none of your other guesses in that contest. The wording of the replies is only tested.
+- No saved change alters a guess, or removes one before a later contest has results. Each guess is saved before the closing time, and each total is the sum of its guesses' scores against that contest's rises.
+- No saved change alters the open contest before its closing time, and then a later one replaces it. Only then do its rises go into the results. The store also checks these rules, and those in the line above, at each change.
+- The rises, totals and guesses in `results` are all the closed contest's, and each error is measured from that satellite's rise. Listing every entrant in order, counting their places and writing the reply are only tested.
+- That a contest is closed on time, and by the right schedule, is only tested.
+
 The compiler also enforces that:
 - Only src/orbit.stet can look at the elements, which are sealed, and a satellite is only drawn by code that can't send or log anything.
-- A round's answer is private to its module, and only a guess can have the round judged, which uses it up. The judged round can't be copied or dropped.
-- Playing logs nothing, apart from the listener's notices and whatever is logged while a finished round is being saved.
+- A round's answer is private to its module, and only a guess can have the round judged, which uses it up. The judged round can't be copied or dropped. The only other way to the answer is for drawing a contest, and only src/contest.stet can see the open contest's answers.
+- Entering a guess takes a login, which only src/accounts.stet can make. A key's text is private to src/key.stet, apart from the two replies to `register` that show it.
+- Playing logs nothing, apart from the listener's notices and whatever is logged while a round, a registration, a guess or a contest's closing is being saved.
 
 ## What's checked as it runs
 That a satellite rises often enough for a round. A failure would end just that connection, and the proofs are about the rounds that do get made. It's also tested at the ends of the ranges.
@@ -84,8 +126,11 @@ That a satellite rises often enough for a round. A failure would end just that c
 - That each command gets its reply, by comparing two connections with a plain model of the game. The built server's replies also have to match fixed patterns.
 - Reading commands, writing times, the score's exact formula, the goodbye messages, and listing the best rounds.
 - That `top` has the right order, places and row of your own, against a plain model, with restarts and a clock that's set back. It also has to stay quick with a full table.
-- That data from before turns were numbered opens in its old order, and keeps it.
-- The limits on names, from several addresses, with rounds that end at once, and with a disk that fails.
+- That `contest`, guesses and `results` agree with a plain model, with two connections, restarts, a changed schedule and a clock that jumps either way. `results` also has to stay quick with 100,000 entrants. slow/full_contest.py, which the gate doesn't run, holds such a contest on the built server.
+- That keys are 16 random letters and digits, and never reach the log or the disk.
+- That data from before turns were numbered opens in its old order, and keeps it, and that data from before there were contests opens.
+- The limits on names, from several addresses, with rounds that end at once, with registrations, and with a disk that fails.
 - That a verdict arrives while the disk hangs.
 - That clients who never read their replies can't use up the server's memory.
 - That a confirmed round survives crashes, power failures and disk faults, and that rounds which end at once are all counted.
+- That a confirmed registration, guess or result survives the same, and that only one of several registrations or guesses that arrive at once is taken.
