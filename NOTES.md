@@ -1,7 +1,7 @@
 # Notes
 
 ## Open questions
-- Should the owner be able to end a contest early? A contest keeps its closing time, so one that opens while the clock is wrongly years ahead stays open for those years once the clock is put right.
+- Is it right that a contest only counts toward `best` once it has closed? The ticket for the best contest total says that every contest with a guess counts, but an open contest's total would show how close each guess was, to anyone. That breaks rule 11, so the rule was kept.
 
 ## Rules that must always hold
 1. Nobody is ever shown a satellite's period, phase or inclination, or the observer's latitude, in a reply or in the log, and they're never saved.
@@ -19,7 +19,9 @@
 13. Everyone in a contest gets the same puzzles, and is scored against the same rises.
 14. A contest keeps its puzzles, guesses and closing time through a restart. Once closed it never reopens, even if the clock is set back.
 15. My key is never logged, or saved in a form that would let someone log in.
-16. Registering and contests don't change `best` or `top`.
+16. Registering and contests don't change the best rounds or `top`. All that contests add to `best` is the line with the best contest total.
+17. My best contest total is one that I really scored, in the contest that it names.
+18. It never falls, and only a higher total of mine replaces it.
 
 ## Other rules
 - An orbit is a circle around a planet with the Earth's size, mass and spin. Its period is 95 to 180 minutes, and its inclination 25° to 100°. The observer's latitude, north or south, is at most the inclination, and at most 65°.
@@ -40,9 +42,12 @@
 - A refused `register`, `login` or `contest` leaves the open round open, and so does a `contest` that only gives a saved guess or says that all five are in.
 - A contest guess ends the open satellite, whether it's taken or refused. If the disk fails, the satellite stays open, so the guess can be typed again.
 - A contest guess is late if its turn to be saved comes at or after the closing time.
-- The first contest opens when the server starts. Each closes at the first closing time after it opened, so none are held while the server is stopped.
+- The first contest opens when the server starts. Each closes at the first closing time after it opened, so none are held while the server is stopped. Nothing ends one early.
 - A contest is only closed once that's saved. If the disk fails at the closing time, `contest` and `results` say so, and no guess is taken, until it works again. If it hangs, they wait.
 - Among equal totals in a contest, whoever's last guess was saved first is listed first, even if that guess scored nothing.
+- The best contest total is the player's highest in any closed contest that they have a guess in, even if it's 0, and between equal totals the earlier contest stays. It's kept for good, and anyone may see it. A player whose only guesses are in the open contest has none yet.
+- In data from before there were best contest totals, the contest that `results` showed counts, and so does an earlier one if the player's entry in it was still saved.
+- If a player has a guess in a contest that's due to close, `best` for that player waits for the closing to be saved, but for a second at most. If the disk fails or hangs, it then answers without that contest.
 - A verdict is sent before its round is saved, and the round is saved even if the player has left. The line about the save follows, so while the disk hangs, that line and the connection's later commands wait, for as long as it takes.
 - The server takes as many connections as fit in half of its memory, at 160 KB each, and in three quarters of its file descriptors. A newcomer is then told that it's full, unless there's a connection to drop that has sent nothing.
 - A connection is closed after 30 minutes of silence, a minute of not reading a reply that's held up, a line of over 1,024 bytes, or an unknown command before its first valid one. Blank lines are ignored. So is a last line with no line ending, since it may be a guess that was cut short.
