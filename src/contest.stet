@@ -212,10 +212,26 @@ pub fn Contests.enter(
   :saved
 }
 
-// Doing this at each guess leaves a player two entries at most, and spares a long pause at closing.
+// Removes those that are older than the results, apart from the player's best. Doing this at each
+// guess leaves a player three entries at most, and spares a long pause at closing.
 fn Contests.forget_old_entries(edit self, name: Name) {
   latest = @closed?.at else return
-  _ = @entries.remove_range(:between(name, (name, latest)))
+  best = @best_total(name)
+  for key in @entries.keys_in(:between(name, (name, latest))) {
+    if key.1 != best?.closed_at { @entries.remove(key) }
+  }
+}
+
+// What a player scored in a contest that has closed.
+pub data ContestTotal { total: Int, closed_at: Moment }
+
+// Returns none unless the player has a guess in a closed contest. The open one is left out, since
+// its total would hint at its answers. Between equal totals, the earlier contest stays.
+pub fn Contests.best_total(self, name: Name) -> ContestTotal? {
+  contest = try @open
+  closed_entries = @entries.all().under(name).before((name, contest.closes_at)).to_list()
+  (key, entry) = try closed_entries.max_by(row => row.1.total)
+  ContestTotal { total: entry.total, closed_at: key.1 }
 }
 
 // `verdicts` has an item for each satellite if the asker took part, and is otherwise empty.
