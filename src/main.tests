@@ -525,7 +525,7 @@ test "nothing about a round is logged" {
 test "a visitor can ask for help, look up a player and leave" {
   with_server(() => {
     connect("ann")
-    expect send("ann", "help").contains("best")
+    expect send("ann", "help").contains("best rounds and best contest total")
     expect send("ann", "  BEST  Bo ") == "bo has no rounds yet."
     expect send("ann", "best b\u{1b}[2J").starts_with("A name is one word")
 

@@ -2,7 +2,7 @@
 import time
 import ./accounts { LoginRefusal }
 import ./clock { SkyTime }
-import ./contest { ContestPuzzle, Entered, Opening, Results }
+import ./contest { ContestPuzzle, ContestTotal, Entered, Opening, Results }
 import ./key { Key }
 import ./player { Name, PlayedRound, max_name_size, rounds_kept }
 import ./protocol { Mistake }
@@ -21,7 +21,7 @@ pub const help = """
   play [NAME]     start a round (your name is only needed the first time)
   14:05           guess the next rise, as HH:MM or HH:MM:SS: the first such time from the cutoff on
   day 12 14:05    guess a time on a given day
-  best [NAME]     show your best rounds, or another player's
+  best [NAME]     show your best rounds and best contest total, or another player's
   top             show the leading players
   register NAME   claim a name for the contest, and get its key
   login NAME KEY  log in with that key
@@ -222,7 +222,13 @@ fn show_utc(moment: Moment) -> Text {
   "{time.date(moment)} {time_of_day.hour.zero_pad(2)}:{time_of_day.minute.zero_pad(2)} UTC"
 }
 
-pub fn best_rounds(name: Name, rounds: [PlayedRound]) -> Text {
+pub fn best(name: Name, rounds: [PlayedRound], contest_total: ContestTotal?) -> Text {
+  reply = best_rounds(name, rounds)
+  ContestTotal { total, closed_at } = contest_total else return reply
+  "{reply}\nBest contest total: {total} ({show_utc(closed_at)})."
+}
+
+fn best_rounds(name: Name, rounds: [PlayedRound]) -> Text {
   if rounds.is_empty() { return "{name} has no rounds yet." }
 
   var reply = "The best rounds of {name}:"

@@ -51,6 +51,14 @@ test "the tables line up" {
     """
 }
 
+test "the best contest total follows the rounds, or the line that says there are none" {
+  rounds: List<PlayedRound> = each([], [PlayedRound { minutes_off: 0, at: Moment.epoch() }])
+  scored = ContestTotal { total: 1_500, closed_at: Moment.from_seconds(3_900) }
+  expect best("ann", rounds, none) == best_rounds("ann", rounds)
+  expect best("ann", rounds, scored)
+    == "{best_rounds("ann", rounds)}\nBest contest total: 1500 (1970-01-01 01:05 UTC)."
+}
+
 test "the results give the rises, the standings and the asker's guesses" {
   closed = Closed { at: Moment.from_seconds(3_900), rises: [0, 60, 120, 180, 86_400] }
   listed = [Standing { place: 1, name: "ann", total: 1_500 }]

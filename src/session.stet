@@ -298,17 +298,21 @@ pub fn Session.enter_guess(edit self, guess: Guess) -> Text {
   reply
 }
 
-pub fn Session.best_rounds(self, asked_for: Name?) -> Text {
-  // The reply comes from the table alone, so it says nothing about an open round.
+pub fn Session.best(self, asked_for: Name?) -> Text {
+  // The reply comes from that name's saved rounds and closed contests alone, so it says nothing
+  // about an open round or the open contest.
   claim match asked_for else @name {
     some(name) => any State.best_rounds(_, looked_up) returned rounds {
-      looked_up == name and result == replies.best_rounds(name, rounds)
+      any Contests.best_total(_, entrant) returned total {
+        looked_up == name and entrant == name and result == replies.best(name, rounds, total)
+      }
     }
     none => result == replies.no_name
   }
 
   name = asked_for else @name else return replies.no_name
-  replies.best_rounds(name, database.state().best_rounds(name))
+  saved = database.state()
+  replies.best(name, saved.best_rounds(name), saved.contests.best_total(name))
 }
 
 pub fn Session.leaders(self) -> Text {

@@ -53,7 +53,7 @@ pub fn handle_connection(edit connection: listener.Connection, contest_minutes: 
       or (last Session.play returned reply and is_line(bytes, reply))
       or (last Round.judge returned verdict and is_line(bytes, replies.verdict(verdict)))
       or (last Session.save_round returned note and is_line(bytes, "{note} {replies.play_again}"))
-      or (last Session.best_rounds returned reply and is_line(bytes, reply))
+      or (last Session.best returned reply and is_line(bytes, reply))
       or (last Session.register returned reply and is_line(bytes, reply))
       or (last Session.log_in returned reply and is_line(bytes, reply))
       or (last Session.contest returned reply and is_line(bytes, reply))
@@ -121,7 +121,7 @@ pub fn handle_connection(edit connection: listener.Connection, contest_minutes: 
         some(finished) => "{show_and_save(edit connection, visit, finished)} {replies.play_again}"
         none => replies.no_round
       }
-      :best(name) => visit.best_rounds(name)
+      :best(name) => visit.best(name)
       :login(name, key) => visit.log_in(name, key)
       :register(name) => visit.register(name)
       :contest(picked) => visit.contest(picked)

@@ -38,19 +38,39 @@ fn heading(number: Int, closing_time: Str) -> Text {
   "Contest satellite {number} of 5. Entries close at 2027-03-02 {closing_time} UTC."
 }
 
-// Returns what `best` and `top` say for the entrants.
-fn best_and_top() -> List<Text> {
+// Returns the replies to `best` and `top` on a connection with this name.
+fn best_and_top(name: Str) -> (Text, Text) {
   connect("reader")
-  shown = ["ann", "bo", "cy", "eve", "fay", "p10"].flat_map(name => {
-    _ = send("reader", "play {name}")
-    [send("reader", "best"), send("reader", "top")]
-  })
-
+  for_anyone = send("reader", "best {name}")
+  _ = send("reader", "play {name}")
+  shown = (send("reader", "best"), send("reader", "top"))
   close("reader")
+  expect shown.0 == for_anyone
   shown
 }
 
-type Story { keys: Map<Text, Text> = Map() }
+const watched: List<Text> = ["ann", "bo", "cy", "eve", "fay", "p10", "never-used"]
+
+type Story {
+  before_contests: Map<Text, (Text, Text)>,
+  best_totals: Map<Text, Text> = Map(),
+  keys: Map<Text, Text> = Map(),
+}
+
+fn Story.new() -> Story {
+  Story { before_contests: Map.of(watched, name => (name, best_and_top(name))) }
+}
+
+fn Story.set_best_total(edit self, name: Str, total: Int, closing_time: Str) {
+  @best_totals[name] = "\nBest contest total: {total} (2027-03-02 {closing_time} UTC)."
+}
+
+// `best` and `top` are as they were before the contests, apart from the best totals.
+fn Story.check_best_and_top(self) {
+  for name, (best, top) in @before_contests {
+    expect best_and_top(name) == ("{best}{@best_totals.get(name) else ""}", top)
+  }
+}
 
 fn Story.key(self, name: Str) -> Text { @keys.get(name) else panic("it's registered") }
 
@@ -175,18 +195,27 @@ test "two contests are held, through a crash, a new schedule and a clock that's 
   with_server(() => {
     set_clock("01 10:00:00")
     fill_table_with_ties()
-    before = best_and_top()
 
-    var story = Story {}
+    var story = Story()
     story.register_five()
-    expect best_and_top() == before
+    story.check_best_and_top()
 
     story.guess_from_two_connections(rises)
     story.guess_and_crash(rises)
+    story.check_best_and_top()
+
     close_at_midnight(rises)
-    expect best_and_top() == before
+    for (name, total) in [("ann", 1_500), ("bo", 1_500), ("cy", 1_250), ("eve", 0)] {
+      story.set_best_total(name, total, "00:00")
+    }
+
+    story.check_best_and_top()
 
     story.close_while_stopped(story.skip_a_contest())
-    expect best_and_top() == before
+    story.set_best_total("p10", 1_000, "02:00")
+    story.check_best_and_top()
+    expect send("ann", "best") == send("bo", "best ann")
+    expect send("eve", "best")
+      == "eve has no rounds yet.\nBest contest total: 0 (2027-03-02 00:00 UTC)."
   })
 }
