@@ -106,6 +106,11 @@ pub fn Contests.is_due(self, now: Moment) -> Bool {
   if @open is some(contest) { now >= contest.closes_at } else { true }
 }
 
+// Returns whether this player has a guess in a contest that's due to close.
+pub fn Contests.is_due_for(self, name: Name, now: Moment) -> Bool {
+  @is_due(now) and @open is some(contest) and @entries.has((name, contest.closes_at))
+}
+
 // Closes the open contest if it's due, and opens the next.
 pub fn Contests.keep_schedule(edit self, now: Moment, minutes: ContestMinutes) {
   claim if old @open is some(contest) and now < contest.closes_at {

@@ -311,6 +311,7 @@ pub fn Session.best(self, asked_for: Name?) -> Text {
   }
 
   name = asked_for else @name else return replies.no_name
+  schedule.hurry_for(name)
   saved = database.state()
   replies.best(name, saved.best_rounds(name), saved.contests.best_total(name))
 }

@@ -109,6 +109,7 @@ pub fn handle_connection(edit connection: listener.Connection, contest_minutes: 
     // Earlier replies shouldn't be held back while a command waits for the disk.
     is_entry = command is :guess(_) and visit.has_open_satellite()
     if is_entry or command is :register(_) | :contest(_) | :results { connection.flush() }
+    if command is :best(_) and schedule.is_due() { connection.flush() }
 
     reply: Text = match command {
       :blank => continue
