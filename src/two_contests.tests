@@ -1,10 +1,11 @@
 // One long story on the real main, in which each part goes on from the one before.
-import server/scenarios { close, kill, send_sigterm, start, wait }
+import server/scenarios { close, kill, send_sigterm, start, wait, write_file }
 import ./client {
   can_log_in, connect, fill_table_with_ties, log_in_again, register, send, set_clock, standings_in,
   start_with_contest_minutes, times_in, top_rows, with_server,
 }
 import ./clock { SkyTime }
+import ./main
 import ./replies
 import ./round
 
@@ -165,7 +166,8 @@ fn Story.skip_a_contest(self) -> List<SkyTime> {
   rises
 }
 
-fn Story.close_while_stopped(self, rises: [SkyTime]) {
+// Returns the rises of the contest that's open at 05:10.
+fn Story.close_while_stopped(self, rises: [SkyTime]) -> List<SkyTime> {
   for number in 0..=10 {
     _ = register("p{number}")
     guess("p{number}", 1, rises[0])
@@ -174,6 +176,7 @@ fn Story.close_while_stopped(self, rises: [SkyTime]) {
   guess("ann", 1, rises[0] + 5_400)
   send_sigterm()
   set_clock("02 05:10:00")
+  next_rises = fix_next_contest(300_000)
   start([])
   @reconnect()
 
@@ -187,9 +190,63 @@ fn Story.close_while_stopped(self, rises: [SkyTime]) {
     "Your guesses:\n  Satellite 1: {clock.show(rises[0] + 5_400)}, 90 minutes off, for a score of 100."
   )
   expect send("ann", "contest").starts_with(heading(1, "06:00"))
+  next_rises
 }
 
-test "two contests are held, through a crash, a new schedule and a clock that's set back" {
+// Returns the rises of the contest that's open at 06:05.
+fn Story.tie_and_beat_totals(edit self, rises: [SkyTime]) -> List<SkyTime> {
+  set_clock("02 05:20:00")
+  guess("bo", 1, rises[0])
+  guess("bo", 2, rises[1] + 600)
+  for index in 0..2 { guess("cy", index + 1, rises[index]) }
+  guess("fay", 3, rises[2] - 5_400)
+  @check_best_and_top()
+
+  next_rises = fix_next_contest(400_000)
+  set_clock("02 06:05:00")
+
+  // This closes the contest before any round can use up the next one's draws.
+  expect send("cy", "best").ends_with("\nBest contest total: 2000 (2027-03-02 06:00 UTC).")
+  @set_best_total("cy", 2_000, "06:00")
+  @set_best_total("fay", 100, "06:00")
+  @check_best_and_top()
+  next_rises
+}
+
+// Returns the rises of the contest that's open at 09:30.
+fn Story.improve_and_crash(edit self, rises: [SkyTime]) -> List<SkyTime> {
+  set_clock("02 06:10:00")
+  guess("eve", 1, rises[0] + 1_800)
+  kill()
+  set_clock("02 09:30:00")
+  next_rises = fix_next_contest(100_000)
+  start([])
+  @set_best_total("eve", 250, "07:00")
+  @check_best_and_top()
+  @reconnect()
+  next_rises
+}
+
+// Ann scores 100 in the open contest, which is then closed at this time. Returns the next's rises.
+fn score_100_and_close(rises: [SkyTime], day_and_time: Str) -> List<SkyTime> {
+  guess("ann", 1, rises[0] + 5_400)
+  next_rises = fix_next_contest(150_000)
+  set_clock(day_and_time)
+  expect standings_in(send("ann", "results")) == ["1. ann 100"]
+  next_rises
+}
+
+fn Story.outlast_three_contests(self, first_rises: [SkyTime]) {
+  var rises = copy first_rises
+  for hour in 10..=12 { rises = score_100_and_close(rises, "02 {hour}:00:00") }
+
+  set_clock("02 12:30:00")
+  @check_best_and_top()
+  start([])
+  @check_best_and_top()
+}
+
+test "contests are held and best totals kept, through a crash, a new schedule and a clock that's set back" {
   set_time_limit(120s)
   rises = fix_next_contest(1)
   with_server(() => {
@@ -211,11 +268,42 @@ test "two contests are held, through a crash, a new schedule and a clock that's 
 
     story.check_best_and_top()
 
-    story.close_while_stopped(story.skip_a_contest())
+    rises_at_5 = story.close_while_stopped(story.skip_a_contest())
     story.set_best_total("p10", 1_000, "02:00")
     story.check_best_and_top()
     expect send("ann", "best") == send("bo", "best ann")
     expect send("eve", "best")
       == "eve has no rounds yet.\nBest contest total: 0 (2027-03-02 00:00 UTC)."
+
+    rises_at_6 = story.tie_and_beat_totals(rises_at_5)
+    story.outlast_three_contests(story.improve_and_crash(rises_at_6))
+  })
+}
+
+// The last build without best totals saved these files, just after the contest of 2027-03-02 00:00
+// had closed. The next is open until the following midnight.
+const older_data = embed "../test/before-best-totals/"
+const older_key_of_ann = "wey4t2pt3uzlkfo0"
+
+fn expect_older_totals() {
+  for (name, total) in [("ann", 1_500), ("eve", 0)] {
+    expect send("ann", "best {name}")
+      == "{name} has no rounds yet.\nBest contest total: {total} (2027-03-02 00:00 UTC)."
+  }
+}
+
+test "in data from before there were best totals, the results count, and outlast later contests" {
+  scenarios.run(main.main, autostart: false, () => {
+    for (name, bytes) in older_data { write_file("data/{name}", bytes) }
+    set_clock("03 00:10:00")
+    var rises = fix_next_contest(1)
+    start_with_contest_minutes(60)
+    connect("ann")
+    expect can_log_in("ann", "ann", older_key_of_ann)
+    expect standings_in(send("ann", "results")) == ["1. ann 1500", "2. eve 0"]
+    expect_older_totals()
+
+    for hour in 1..=2 { rises = score_100_and_close(rises, "03 0{hour}:00:00") }
+    expect_older_totals()
   })
 }
