@@ -38,6 +38,7 @@ type Model {
   visits: List<Visit> = [Visit { entrant: 0 }, Visit { entrant: 0 }],
   guesses: List<SavedGuess> = [],
   puzzles: Map<(Int, Number), List<SkyTime>> = Map(),
+  shown_rises: Map<Int, List<SkyTime>> = Map(),  // by closing time, earliest first
 }
 
 fn utc(seconds: Int) -> Text {
@@ -130,7 +131,7 @@ fn error_of(guess: SavedGuess, rises: [SkyTime]) -> Int {
   minutes.to_int() else panic("it's a small number")
 }
 
-fn Model.check_results(self, seat: Seat) {
+fn Model.check_results(edit self, seat: Seat) {
   reply = send(seat.name, "results")
   closed_at = @guesses.map(it => it.closes_at).filter(it => it < @closes_at).max() else {
     expect reply == replies.no_results
@@ -139,6 +140,7 @@ fn Model.check_results(self, seat: Seat) {
 
   expect reply.starts_with("The results of the contest that closed at {utc(closed_at)}:")
   rises = times_in(reply).first_items(5)
+  @shown_rises[closed_at] = rises
   guesses = @guesses.filter(it => it.closes_at == closed_at)
   var totals = List<(Entrant, Int)>()  // in the order of their last guesses
   for guess in guesses {
@@ -167,6 +169,20 @@ fn Model.check_results(self, seat: Seat) {
   expect times_in(reply)[5..] == asked.map(it => it.time)
   expect numbers_before("minutes", reply.replace(" minute ", " minutes "))
     == asked.map(it => error_of(it, rises))
+}
+
+fn Model.check_best(self, seat: Seat, entrant: Entrant) {
+  var line = "", highest = -1
+  for closed_at, rises in @shown_rises {
+    own = @guesses.filter(it => it.closes_at == closed_at and it.entrant == entrant)
+    total = own.sum(it => 10_000 / (10 + error_of(it, rises)))
+    if not own.is_empty() and total > highest {
+      highest = total
+      line = "\nBest contest total: {total} ({utc(closed_at)})."
+    }
+  }
+
+  expect send(seat.name, "best p{entrant}") == "p{entrant} has no rounds yet.{line}"
 }
 
 test "whatever is guessed, and whatever the clock does, contests agree with a plain model" (
@@ -201,7 +217,12 @@ test "whatever is guessed, and whatever the clock does, contests agree with a pl
         :restart(is_hourly) => model.restart(is_hourly)
       }
 
-      for seat in Seat.all { model.check_results(seat) }
+      for seat in Seat.all {
+        model.check_results(seat)
+        model.check_best(seat, model.visits[Int(seat)].entrant)
+      }
     }
+
+    for entrant in 0..12 { model.check_best(:left, entrant) }
   })
 }
