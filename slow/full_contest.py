@@ -1,6 +1,6 @@
 #!/usr/bin/env python3
-"""Holds a contest of 100,000 entrants on the built server. It waits for two real closing times,
-so it takes about five minutes: PROGRAM=tmp/main PORT=7000 slow/full_contest.py"""
+"""Holds three contests of 100,000 entrants on the built server. It waits for four real closing
+times, so it takes about eight minutes: PROGRAM=tmp/main PORT=7000 slow/full_contest.py"""
 import contextlib
 import os
 import re
@@ -53,6 +53,11 @@ def guess_all(keys, cutoffs):
     assert talk(lines).count(" is in: ") == 5 * len(keys)
 
 
+def guess_hopelessly(keys):
+    lines = [f"login {name} {key}\ncontest\nday 9999 00:00" for name, key in keys.items()]
+    assert talk(lines).count(" is in: ") == len(keys)
+
+
 def show(seconds):
     return f"day {seconds // 86400 + 1} {time.strftime('%H:%M:%S', time.gmtime(seconds))}"
 
@@ -65,16 +70,16 @@ def times_after(words, reply):
     ]
 
 
-def ask_through_closing_time():
-    """Keeps asking for the results until the open contest has closed. None may take long."""
+def ask_through_closing_time(line):
+    """Keeps sending a line until the open contest has closed. No reply may take long."""
     end = (time.time() // CONTEST_SECONDS + 1) * CONTEST_SECONDS + 1
     longest = 0
     while time.time() < end:
         began = time.monotonic()
-        talk(["results"])
+        talk([line])
         longest = max(longest, time.monotonic() - began)
         time.sleep(0.02)
-    print(f"the longest wait around the closing time was {longest:.3f} s")
+    print(f"the longest wait for {line.split()[0]} around the closing time was {longest:.3f} s")
     assert longest < 1
 
 
@@ -83,7 +88,9 @@ def score(guess, rise):
 
 
 def check_results(groups, cutoffs):
-    rises = times_after("rose on", talk(["results"]))
+    """Returns the closing time, and the totals that each group's names scored."""
+    results = talk(["results"])
+    rises = times_after("rose on", results)
     totals = [
         sum(score(cutoff + 60 * index, rise) for cutoff, rise in zip(cutoffs, rises))
         for index in range(NAMES_EACH)
@@ -97,13 +104,26 @@ def check_results(groups, cutoffs):
         assert re.search(rf" {place}\. {name} +{total}\n", reply), reply
     print(f"connecting for the results typically took {statistics.median(waits) * 1000:.2f} ms")
     assert statistics.median(waits) < 0.01
+    return re.search(r"closed at (.+ UTC):", results)[1], totals
+
+
+def check_best_totals(groups, closed_at, totals):
+    began = time.monotonic()
+    for keys in groups:
+        assert talk([f"best {name}" for name in keys]) == "".join(
+            f"{name} has no rounds yet.\nBest contest total: {total} ({closed_at}).\n"
+            for name, total in zip(keys, totals, strict=True)
+        )
+    elapsed = time.monotonic() - began
+    print(f"best for all 100,000 entrants took {elapsed:.1f} s")
+    assert elapsed < 30
 
 
 with tempfile.TemporaryDirectory() as folder, ThreadPoolExecutor(ADDRESS_COUNT) as pool:
     with running_server(folder):
         groups = list(pool.map(register_names, range(ADDRESS_COUNT)))
         assert "no room for new players" in talk(["register one-too-many"])
-        ask_through_closing_time()
+        ask_through_closing_time("results")
 
         name, key = next(iter(groups[0].items()))
         puzzles = talk([f"login {name} {key}"] + [f"contest {number}" for number in range(1, 6)])
@@ -112,8 +132,17 @@ with tempfile.TemporaryDirectory() as folder, ThreadPoolExecutor(ADDRESS_COUNT) 
         list(pool.map(lambda keys: guess_all(keys, cutoffs), groups))
         print(f"500,000 guesses took {time.monotonic() - began:.0f} s")
 
-        ask_through_closing_time()
+        ask_through_closing_time("results")
         check_results(groups, cutoffs)
 
     with running_server(folder):
-        check_results(groups, cutoffs)
+        closed_at, totals = check_results(groups, cutoffs)
+        check_best_totals(groups, closed_at, totals)
+
+        # Two worse contests leave every player with as many entries as are ever kept.
+        for _ in range(2):
+            list(pool.map(guess_hopelessly, groups))
+            ask_through_closing_time(f"best {name}")
+
+    with running_server(folder):
+        check_best_totals(groups, closed_at, totals)
