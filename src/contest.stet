@@ -209,10 +209,10 @@ pub fn Contests.enter(
   var guesses = @guesses(login.name, contest.closes_at)
   if guesses[opened.number - 1] is some(first) { return :already_guessed(first) }
 
+  @forget_old_entries(login.name)
   guesses[opened.number - 1] = guess
   @guess_count += 1
   entry = Entry { guesses, total: total_score(guesses, contest.rises), turn: @guess_count }
-  @forget_old_entries(login.name)
   @entries.put((login.name, contest.closes_at), entry)
   :saved
 }
@@ -220,10 +220,27 @@ pub fn Contests.enter(
 // Removes those that are older than the results, apart from the player's best. Doing this at each
 // guess leaves a player three entries at most, and spares a long pause at closing.
 fn Contests.forget_old_entries(edit self, name: Name) {
+  claim @has_only_forgotten(old self, name, (old self).best_total(name))
+
   latest = @closed?.at else return
   best = @best_total(name)
   for key in @entries.keys_in(:between(name, (name, latest))) {
+    invariant @has_only_forgotten(old self, name, best)
+
     if key.1 != best?.closed_at { @entries.remove(key) }
+  }
+}
+
+spec fn Contests.has_only_forgotten(
+  self,
+  earlier: Contests,
+  name: Name,
+  best: ContestTotal?,
+) -> Bool {
+  identical(self, Contests { ..earlier, entries: @entries }) and every key: (Name, Moment) {
+    is_old = key.0 == name and @closed is some(closed) and key.1 < closed.at
+    identical(@entries.row(key), earlier.entries.row(key))
+      or (@entries.row(key) is none and is_old and key.1 != best?.closed_at)
   }
 }
 
@@ -233,10 +250,30 @@ pub data ContestTotal { total: Int, closed_at: Moment }
 // Returns none unless the player has a guess in a closed contest. The open one is left out, since
 // its total would hint at its answers. Between equal totals, the earlier contest stays.
 pub fn Contests.best_total(self, name: Name) -> ContestTotal? {
+  claim @is_best_total(name, result)
+
   contest = try @open
   closed_entries = @entries.all().under(name).before((name, contest.closes_at)).to_list()
   (key, entry) = try closed_entries.max_by(row => row.1.total)
   ContestTotal { total: entry.total, closed_at: key.1 }
+}
+
+// Returns none if the player has no entry at that time, or its contest is still open.
+spec fn Contests.closed_total(self, name: Name, at: Moment) -> Int? {
+  if @open is some(open) and at < open.closes_at { @entries.row((name, at))?.total } else { none }
+}
+
+// It's the player's own total in the closed contest that it names, and each of their others is
+// lower, or equal and later.
+spec fn Contests.is_best_total(self, name: Name, found: ContestTotal?) -> Bool {
+  match found {
+    none => every at: Moment { @closed_total(name, at) is none }
+    some(best) => @closed_total(name, best.closed_at) == best.total and every at: Moment {
+      if @closed_total(name, at) is some(total) {
+        total < best.total or (total == best.total and best.closed_at <= at)
+      }
+    }
+  }
 }
 
 // `verdicts` has an item for each satellite if the asker took part, and is otherwise empty.
@@ -313,6 +350,15 @@ pub proof fn opening_ignores_the_answers(
   }
 }
 
+// Nothing in the open contest makes a difference to a best total, not even having a guess in it.
+pub proof fn best_total_ignores_the_open_contest(one: Contests, other: Contests, name: Name) {
+  require one.open is some(open) and other.open?.closes_at == open.closes_at and every at: Moment {
+    at == open.closes_at or one.entries.row((name, at)) == other.entries.row((name, at))
+  }
+
+  claim one.best_total(name) == other.best_total(name)
+}
+
 // The rest is the store's rules, which compare the contests with how they were before a change.
 
 // Returns whether the open contest is as it was, unless its time has come and a later one has
@@ -355,4 +401,33 @@ pub inline fn Contests.has_fair_entries(self, earlier: Contests, now: Moment) ->
       and entry.total == total_score(entry.guesses, contest.rises)
       and earlier.guess_count < entry.turn <= @guess_count
   })
+}
+
+// Returns whether each entry that held a player's best total is still here.
+pub inline fn Contests.has_kept_best_entries(self, earlier: Contests) -> Bool {
+  @entries.all_changes(earlier.entries, (key, _, is_now) => {
+    is_now is not none or earlier.best_total(key.0)?.closed_at != key.1
+  })
+}
+
+// Each player still has the total that was their best, and has gained none in an earlier contest.
+pub spec fn Contests.has_kept_best_totals(self, earlier: Contests) -> Bool {
+  every name: Name {
+    every was: ContestTotal {
+      if earlier.is_best_total(name, was) {
+        @closed_total(name, was.closed_at) == was.total and every at: Moment {
+          if at < was.closed_at and @closed_total(name, at) is some(total) { total < was.total }
+        }
+      }
+    }
+  }
+}
+
+// So a best total never falls, and only a higher one replaces it.
+pub proof fn best_total_only_rises(earlier: Contests, later: Contests, name: Name) {
+  require later.has_kept_best_totals(earlier)
+
+  claim if earlier.best_total(name) is some(was) {
+    later.best_total(name) is some(best) and (best == was or best.total > was.total)
+  }
 }

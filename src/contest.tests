@@ -163,6 +163,7 @@ fn is_allowed(now: Moment, make_edit: fn(edit Contests)) -> Bool {
   after.has_kept_schedule(before, now)
     and after.has_kept_guesses(before)
     and after.has_fair_entries(before, now)
+    and after.has_kept_best_entries(before)
 }
 
 test "no change may close a contest early, redraw it, reopen it or lose its results" {
@@ -200,4 +201,19 @@ test "no change may replace or lose a guess, take a late one, or give a wrong to
     contests.miss_by("bo", 1, 10)
     _ = contests.entries.update(("bo", second_closing), entry => { entry.total += 1 })
   })
+}
+
+test "a change may remove an old entry, unless it's the player's best" {
+  var before = Contests.new()
+  before.open_next()
+  for minutes in [10, 0, 0, 10] {
+    before.miss_by("ann", 1, minutes)
+    before.open_next()
+  }
+
+  hour = each(2, 3)
+  var after = copy before
+  after.entries.remove(("ann", Moment.epoch() + 1h * hour))
+  expect after.entries.size() == 2 and after.has_kept_guesses(before)
+  expect after.has_kept_best_entries(before) == (hour == 3)
 }

@@ -223,6 +223,13 @@ fn show_utc(moment: Moment) -> Text {
 }
 
 pub fn best(name: Name, rounds: [PlayedRound], contest_total: ContestTotal?) -> Text {
+  // A contest total adds one line, and without one there's nothing but the rounds.
+  claim result == match contest_total {
+    some(scored) => best_rounds(name, rounds)
+      + "\nBest contest total: {scored.total} ({show_utc(scored.closed_at)})."
+    none => best_rounds(name, rounds)
+  }
+
   reply = best_rounds(name, rounds)
   ContestTotal { total, closed_at } = contest_total else return reply
   "{reply}\nBest contest total: {total} ({show_utc(closed_at)})."

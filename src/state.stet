@@ -100,6 +100,15 @@ pub State is saved_state.Stored {
     kept_entries_are_fair =
       tx.keeps_rule("an entry is in time, and scored by its contest's rises", entries_are_fair)
     proved require kept_entries_are_fair
+
+    best_entries_stay = after.contests.has_kept_best_entries(before.contests)
+    kept_best_entries_stay = tx.keeps_rule("a player's best entry is kept", best_entries_stay)
+    proved require kept_best_entries_stay
+
+    // This is about every player, even in a closing that edits no rows, so it's only proved.
+    if not tx.skips_proof {
+      proved require after.contests.has_kept_best_totals(before.contests)
+    }
   }
 }
 
