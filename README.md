@@ -30,7 +30,7 @@ Then connect with any line client, such as `nc 127.0.0.1 7000`. A round goes lik
 | `play [NAME]` | start a round. The name is only needed the first time |
 | `16:15` or `16:15:30` | guess the first such time from the cutoff on |
 | `day 212 16:15` | guess a time on a given day |
-| `best [NAME]` | see your best rounds, or another player's |
+| `best [NAME]` | see your best rounds and best contest total, or another player's |
 | `top` | see the ten players whose best rounds add up to the most, and your own place if you aren't among them |
 | `register NAME` | claim a name for the contest, get its key, and log in |
 | `login NAME KEY` | log in again. `play` under another name logs out |
@@ -56,9 +56,15 @@ Everyone gets the same five satellites, and one guess at each. The first guess t
     16:15
     Your guess for satellite 4 is in: day 212 16:15:00. Type 'contest' to go on, and 'results' once the contest has closed.
 
-The standings go by the total of the scores. Among equals, whoever's last guess was saved first is listed first. Registering and contests don't change `best` or `top`, and anyone can still `play` under any name.
+The standings go by the total of the scores. Among equals, whoever's last guess was saved first is listed first. Registering and contests don't change the best rounds or `top`, and anyone can still `play` under any name.
 
-A contest closes at midnight UTC, and the next one opens. With `--contest-minutes N`, they close every N minutes from midnight instead, where N has to be a positive divisor of 1,440. A contest that's already open keeps its closing time.
+Once a contest that you have a guess in has closed, `best` ends with your highest total in any one contest, and that contest's closing time:
+
+    Best contest total: 1500 (2027-03-02 00:00 UTC).
+
+It's kept for good, and anyone can see it. Between equal totals, the earlier contest stays. The open contest doesn't count yet, since its total would hint at its answers.
+
+A contest closes at midnight UTC, and the next one opens. With `--contest-minutes N`, they close every N minutes from midnight instead, where N has to be a positive divisor of 1,440. A contest that's already open keeps its closing time. There's no way to end a contest early, even one that opened while the clock was wrong.
 
 - **A lost key is gone.** It's shown once, and the server only keeps a hash of it, so nobody can log in to that name again.
 - **One person could register several names,** and so get several tries at each satellite.
@@ -67,7 +73,7 @@ A contest closes at midnight UTC, and the next one opens. With `--contest-minute
 ## What's proved
 **Secrets**
 - A round keeps nothing of its satellite but the sightings and the answer, and the puzzle that you read depends on the satellite only through the sightings (src/secrecy.stet).
-- Apart from the goodbye when it's cut off, a connection is sent nothing but fixed words, and the replies that were made for its commands, its guesses and its mistakes. The replies to `best` and `top` come from the table alone, and not from the open round.
+- Apart from the goodbye when it's cut off, a connection is sent nothing but fixed words, and the replies that were made for its commands, its guesses and its mistakes. The replies to `best` and `top` come from what's saved alone, and not from the open round.
 - These proofs say nothing of how long a reply takes, or of a panic's message, which is logged.
 
 **The puzzle**
@@ -111,6 +117,12 @@ Equal totals are listed by turn, which says when each player reached the total.
 - The rises, totals and guesses in `results` are all the closed contest's, and each error is measured from that satellite's rise. Listing every entrant in order, counting their places and writing the reply are only tested.
 - That a contest is closed on time, and by the right schedule, is only tested.
 
+**The best contest total** (these assume the same)
+- It's the total of your own saved entry in the closed contest that it names. Each of your other saved entries in a closed contest is lower, or equal and later, and you only have no best total if you have no such entry.
+- No saved change lowers or removes it, and only a higher total of yours replaces it. The store also checks at each change that the entry which holds it is kept.
+- The open contest's entries and answers make no difference to it.
+- The reply to `best` is that name's best rounds, and then one line with that total and closing time if there is one. How the time is written, and the wait for a contest that's due to close, are only tested.
+
 The compiler also enforces that:
 - Only src/orbit.stet can look at the elements, which are sealed, and a satellite is only drawn by code that can't send or log anything.
 - A round's answer is private to its module, and only a guess can have the round judged, which uses it up. The judged round can't be copied or dropped. The only other way to the answer is for drawing a contest, and only src/contest.stet can see the open contest's answers.
@@ -126,11 +138,11 @@ That a satellite rises often enough for a round. A failure would end just that c
 - That each command gets its reply, by comparing two connections with a plain model of the game. The built server's replies also have to match fixed patterns.
 - Reading commands, writing times, the score's exact formula, the goodbye messages, and listing the best rounds.
 - That `top` has the right order, places and row of your own, against a plain model, with restarts and a clock that's set back. It also has to stay quick with a full table.
-- That `contest`, guesses and `results` agree with a plain model, with two connections, restarts, a changed schedule and a clock that jumps either way. `results` also has to stay quick with 100,000 entrants. slow/full_contest.py, which the gate doesn't run, holds such a contest on the built server.
+- That `contest`, guesses, `results` and the best contest totals agree with a plain model, with two connections, restarts, a changed schedule and a clock that jumps either way. `results` also has to stay quick with 100,000 entrants. slow/full_contest.py, which the gate doesn't run, holds three such contests on the built server, and times `best` and each closing.
 - That keys are 16 random letters and digits, and never reach the log or the disk.
-- That data from before turns were numbered opens in its old order, and keeps it, and that data from before there were contests opens.
+- That data from before turns were numbered opens in its old order and keeps it, that data from before there were contests opens, and that the results in data from before there were best contest totals count toward them.
 - The limits on names, from several addresses, with rounds that end at once, with registrations, and with a disk that fails.
-- That a verdict arrives while the disk hangs.
+- That a verdict arrives while the disk hangs, and so does the reply to `best`.
 - That clients who never read their replies can't use up the server's memory.
 - That a confirmed round survives crashes, power failures and disk faults, and that rounds which end at once are all counted.
-- That a confirmed registration, guess or result survives the same, and that only one of several registrations or guesses that arrive at once is taken.
+- That a confirmed registration, guess, result or best contest total survives the same, and that only one of several registrations or guesses that arrive at once is taken.
