@@ -71,6 +71,11 @@ A contest closes at midnight UTC, and the next one opens. With `--contest-minute
 - Keys aren't encrypted on their way to or from the server, and the open contest's answers are in the data folder.
 
 ## What's proved
+These gaps apply throughout:
+- Every rule about saved data assumes that the library's store works.
+- Reading your line is only tested. So is passing on the name or number that you type after `best`, `register` or `contest`.
+- How a time is written is only tested, and so is a reply's wording, unless a rule below says what's in it.
+
 **Secrets**
 - A round keeps nothing of its satellite but the sightings and the answer, and the puzzle that you read depends on the satellite only through the sightings (src/secrecy.stet).
 - Apart from the goodbye when it's cut off, a connection is sent nothing but fixed words, and the replies that were made for its commands, its guesses and its mistakes. The replies to `best` and `top` come from what's saved alone, and not from the open round.
@@ -80,48 +85,53 @@ A contest closes at midnight UTC, and the next one opens. With `--contest-minute
 - Each round is about a satellite that was drawn for it, and neither that nor the cutoff is drawn a second time. The code that picks the period, inclination and latitude stays within the ranges in NOTES.md, and the cutoff is a whole minute on one of days 8 to 365. That the draws vary is only tested.
 - Every round has ten sightings, strictly increasing and all before the cutoff, and its answer is never before the cutoff.
 - The sightings and the answer are among the rises that were found for that satellite, and none between the first sighting and the answer is left out. Finding them is only tested.
-- The reply to `play` has each sighting and the cutoff in it. Their order there, the gaps between them, and how a time is written are only tested.
+- The reply to `play` has each sighting and the cutoff in it. Their order there, and the gaps between them, are only tested.
 
 **The guess**
-- The guess that was read from your line is judged against the puzzle that your connection was last sent, and it ends the round. Reading the line is only tested.
+- Your guess is judged against the puzzle that your connection was last sent, and it ends the round.
 - The error is the distance from the round's answer in whole minutes, with a half rounded up, and is the same early or late.
 - A score never rises as the error grows, and is never negative. Only an error of 0 scores 1,000.
 - The reply to a guess gives that round's answer, your guess, its error and its score.
 
-**Best rounds** (these assume that the library's store works)
+**Best rounds**
 - A guess records its own error and the date, once, under the name that you played as. That's tried even if the verdict can't be sent, unless your address is out of names. That nothing else is added to your own rounds along with it is only tested.
-- The change that saves a round leaves every other player's best rounds and total as they were, whichever methods it calls. No saved change edits two players' best rounds, which the store also checks each time.
+- Saving a round leaves every other player's best rounds and total as they were. No saved change edits two players' best rounds.
 - A round's name only counts toward your address's limit if it was added, or you were told that it may have been. Whether a failed save gets "couldn't be saved" or "may not have been saved" is only tested.
-- You're only told that a round is among your best once the store has saved it in that place, and only told that it isn't if you have five that are as good. The wording of those messages is only tested.
-- A player's best rounds are in order. No saved change makes them worse, or removes one unless better rounds leave no room for it. The store also checks those two rules at each change.
+- You're only told that a round is among your best once the store has saved it in that place, and only told that it isn't if you have five that are as good.
+- A player's best rounds are in order. No saved change makes them worse, or removes one unless better rounds leave no room for it.
 
-**The leaders** (these assume the same)
+**The leaders**
 
-Equal totals are listed by turn, which says when each player reached the total.
+Each player who reaches a new total is given a turn, and equal totals are listed by turn.
 - No saved change lowers a player's total. One that leaves the total as it was leaves their turn among equals as it was too.
-- A player who reaches a new total gets a later turn than any that was given out before. The store also checks these rules at each change.
+- A new turn is later than any that was given out before.
 - Adding up a total, listing the players by total and turn, and counting their places are only tested.
 
-**Names and keys** (these assume the same)
-- `login` succeeds exactly when the hash of the name and key that were read from your line is the one that's saved for that name. `register` only logs you in once the store has saved the hash of the key that you're shown. When either is refused, your login and open round stay as they were. The hashing, and the wording of the replies, are only tested.
-- No saved change replaces or removes a key. The store also checks this at each change.
+**Names and keys**
+- `login` succeeds exactly when your key matches the hash that's saved for that name. The hashing is only tested.
+- `register` only logs you in once the store has saved the hash of the key that you're shown.
+- When `login` or `register` is refused, your login and open round stay as they were.
+- No saved change replaces or removes a key.
 - `play` under another name logs out, and a connection that's logged in always has that name.
 - Registering, guessing in a contest and closing one leave everyone's best rounds, total and turn as they were.
 
-**The contest** (these assume the same)
+**The contest**
 - Each puzzle is saved with its own answer, and `contest` replies with the saved puzzle, whoever asks. Its answer makes no difference to that reply.
-- A guess is entered for the player who's logged in, at a satellite that their connection was sent. Unless the disk fails, it's taken exactly when that satellite's contest is still open and they haven't guessed it. So whether it's taken doesn't depend on the answer.
-- You're only told that a guess is in once the store has saved it. It changes nobody else's entry, and none of your other guesses in that contest. The wording of the replies is only tested.
-- No saved change alters a guess, or removes one before a later contest has results. Each guess is saved before the closing time, and each total is the sum of its guesses' scores against that contest's rises.
-- No saved change alters the open contest before its closing time, and then a later one replaces it. Only then do its rises go into the results. The store also checks these rules, and those in the line above, at each change.
-- The rises, totals and guesses in `results` are all the closed contest's, and each error is measured from that satellite's rise. Listing every entrant in order, counting their places and writing the reply are only tested.
+- Your guess is entered under your login, for a satellite that your connection was sent. That no other guess is added along with it, for you or for anyone else, is only tested.
+- A guess is only taken before its contest's closing time, and only if you haven't guessed that satellite. The code that decides this goes by nothing else, and so not by the answer. That it's given the right time, so that a guess in good time isn't called late, is only tested.
+- You're only told that a guess is in once the store has saved it.
+- No saved change alters a guess, or removes one before a later contest has results.
+- Each total is the sum of its guesses' scores against that contest's rises.
+- A contest's puzzles, rises and closing time never change. It's only replaced once its closing time has come, and only then do its rises go into the results.
+- The rises, totals and guesses in `results` are all the closed contest's, and each error is measured from that satellite's rise. Listing the entrants in order, and counting their places, are only tested.
 - That a contest is closed on time, and by the right schedule, is only tested.
 
-**The best contest total** (these assume the same)
-- It's the total of your own saved entry in the closed contest that it names. Each of your other saved entries in a closed contest is lower, or equal and later, and you only have no best total if you have no such entry.
-- No saved change lowers or removes it, and only a higher total of yours replaces it. The store also checks at each change that the entry which holds it is kept.
-- The open contest's entries and answers make no difference to it.
-- The reply to `best` is that name's best rounds, and then one line with that total and closing time if there is one. How the time is written, and the wait for a contest that's due to close, are only tested.
+**The best contest total**
+- It's what you scored in the closed contest that it names.
+- It's your highest total in the closed contests for which your guesses are still saved, and the earliest if there's a tie. If there's any such contest, you have a best total.
+- No saved change lowers or removes it, and only a higher total of yours replaces it.
+- The open contest's guesses and answers make no difference to it.
+- If you have one, `best` ends with a line that gives it and its closing time. Otherwise it has no such line. Finding and listing the best rounds above that line, and the wait for a contest that's due to close, are only tested.
 
 The compiler also enforces that:
 - Only src/orbit.stet can look at the elements, which are sealed, and a satellite is only drawn by code that can't send or log anything.
@@ -131,6 +141,8 @@ The compiler also enforces that:
 
 ## What's checked as it runs
 That a satellite rises often enough for a round. A failure would end just that connection, and the proofs are about the rounds that do get made. It's also tested at the ends of the ranges.
+
+The store also checks each change before it's saved, against most of the proved rules about what no saved change may do.
 
 ## What's only tested
 - The rise times, against a separate model that watches the sky each second.
