@@ -307,3 +307,29 @@ test "in data from before there were best totals, the results count, and outlast
     expect_older_totals()
   })
 }
+
+// The last build that took a contest guess on any day saved these files, while the contest of
+// 2027-03-02 00:00 was open. Eve had guessed day 9999 00:00 for satellite 1.
+const data_with_a_slip = embed "../test/before-guess-limits/"
+const older_key_of_eve = "wey4t2pt3uzlkfo0"
+
+test "in data from before guesses had to be within a day, one that isn't stays, and is scored" {
+  scenarios.run(main.main, autostart: false, () => {
+    for (name, bytes) in data_with_a_slip { write_file("data/{name}", bytes) }
+    rises = fix_next_contest(1)  // That contest had these draws too.
+    start_with_contest_minutes(60)
+    connect("eve")
+    expect can_log_in("eve", "eve", older_key_of_eve)
+    expect send("eve", "contest 1") == "You've already guessed satellite 1: day 9999 00:00:00."
+    guess("eve", 2, rises[1])
+
+    set_clock("02 00:00:00")
+    results = send("eve", "results")
+    expect standings_in(results) == ["1. eve 1000"]
+    expect results.ends_with("""
+      Your guesses:
+        Satellite 1: day 9999 00:00:00, 14386336 minutes off, for a score of 0.
+        Satellite 2: {clock.show(rises[1])}, 0 minutes off, for a score of 1000.
+      """)
+  })
+}
