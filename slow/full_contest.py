@@ -54,7 +54,10 @@ def guess_all(keys, cutoffs):
 
 
 def guess_hopelessly(keys):
-    lines = [f"login {name} {key}\ncontest\nday 9999 00:00" for name, key in keys.items()]
+    """Makes the latest guess that could be right, which is hours after any real rise."""
+    logins = [f"login {name} {key}" for name, key in keys.items()]
+    [cutoff] = times_after("The cutoff is", talk([logins[0], "contest"]))
+    lines = [f"{login}\ncontest\n{show(cutoff + 86_399)}" for login in logins]
     assert talk(lines).count(" is in: ") == len(keys)
 
 

@@ -1,9 +1,17 @@
 // Helpers for the tests that run the real main, and talk to it as a player would.
 import time
-import server/scenarios { checkpoint, move_clock, close, start, write_bytes, write_bytes_until }
+import server/rules
+import server/saved_state
+import server/scenarios {
+  checkpoint, close, main_host, move_clock, start, write_bytes, write_bytes_until,
+}
 import ./clock { SkyTime }
+import ./key { Key }
 import ./main
+import ./player { Name }
 import ./replies
+import ./satellite_number { SatelliteNumber }
+import ./state { database }
 
 pub fn with_server(scenario: fn()) {
   scenarios.run(main.main, settings: ["--listen", "127.0.0.1:8090"], scenario)
@@ -123,6 +131,24 @@ pub fn log_in_again(name: Str, key: Str) {
   close(name)
   connect(name)
   expect can_log_in(name, name, key)
+}
+
+// Saves a guess straight to the stopped server's data, as builds that took any day did.
+pub fn save_as_an_earlier_build(name: Name, key: Str, number: SatelliteNumber, guess: SkyTime) {
+  main_host().run_function(() => {
+    with saved_state.Store = database.open_in("data") {
+      login = database.state().accounts.log_in(name, Key(key))
+      :puzzle(opened) = database.state().contests.opening(login, number) else panic("it's guessed")
+      outcome = database.change(rules.no_caller(), (state, tx) => {
+        state.contests.enter(login, opened, guess, tx.now)
+      })
+
+      expect outcome == :saved
+      database.close()
+    } catch e {
+      panic("can't save the guess: {e}")
+    }
+  })
 }
 
 // Plays the rounds of sixteen players, and checks `top` along the way.

@@ -1,11 +1,11 @@
 // These tests enter contests on the real main.
 import tasks
 import server/scenarios {
-  checkpoint, power_loss, run_command, set_disk_fault, start, wait, write_file,
+  checkpoint, kill, power_loss, run_command, set_disk_fault, start, wait, write_file,
 }
 import ./client {
-  best_errors, can_log_in, connect, log_in_again, receive, register, send, set_clock,
-  start_with_contest_minutes, times_in, top_rows, with_server,
+  best_errors, can_log_in, connect, log_in_again, receive, register, save_as_an_earlier_build, send,
+  set_clock, start_with_contest_minutes, times_in, top_rows, with_server,
 }
 import ./clock
 import ./main
@@ -102,6 +102,11 @@ test "the server doesn't start unless the contest's minutes are a positive divis
 
 fn is_in(reply: Str) -> Bool { reply.starts_with("Your guess for satellite ") }
 
+// Opens a satellite, and returns the time that's this many hours after its cutoff.
+fn open_and_aim(connection: Str, line: Str, hours: Int) -> Text {
+  clock.show(times_in(send(connection, line))[10] + 3_600 * hours)
+}
+
 // Returns the saved guess for a satellite, and otherwise opens it.
 fn saved_guess(connection: Str, number: Int) -> Text? {
   reply = send(connection, "contest {number}")
@@ -118,13 +123,15 @@ test "'contest' opens the first satellite that hasn't been guessed, until all fi
         + "Type 'contest' to go on, and 'results' once the contest has closed."
     expect send("ann", "12:00") == replies.no_round
 
-    for number in [1, 3, 4, 5] {
-      expect send("ann", "contest").starts_with("Contest satellite {number} of 5.")
-      expect is_in(send("ann", "day {number} 12:00"))
-    }
+    guesses = [1, 3, 4, 5].map(number => {
+      puzzle = send("ann", "contest")
+      guess = clock.show(times_in(puzzle)[10] + 3_600 * number)
+      expect puzzle.starts_with("Contest satellite {number} of 5.") and is_in(send("ann", guess))
+      guess
+    })
 
     expect send("ann", "contest").starts_with("All five of your guesses are in.")
-    expect saved_guess("ann", 4) == "day 4 12:00:00." and saved_guess("bo", 4) is none
+    expect saved_guess("ann", 4) == "{guesses[2]}." and saved_guess("bo", 4) is none
     expect send("ann", "best") == "ann has no rounds yet."
     expect send("ann", "top") == "Nobody has finished a round yet."
   })
@@ -134,7 +141,7 @@ test "a guess is for whatever was opened last, and logging in drops that" {
   with_server(() => {
     key = register("ann")
     for line in ["play", "contest 2", "contest 1", "contest 6"] { _ = send("ann", line) }
-    expect send("ann", "day 1 12:00").starts_with("Your guess for satellite 1 is in")
+    expect send("ann", "12:00").starts_with("Your guess for satellite 1 is in")
 
     // Satellite 1 has been guessed, so asking for it opens nothing.
     for line in ["contest 2", "play", "contest 1"] { _ = send("ann", line) }
@@ -157,7 +164,7 @@ test "of the guesses that a player's connections send at once, just the one that
     }
 
     simulate(only: [], () => {
-      answers = tasks.map_index(3, index => send("client-{index}", "day {index + 1} 12:00"))
+      answers = tasks.map_index(3, index => send("client-{index}", "1{index}:00"))
       [taken] = answers.filter(reply => is_in(reply)) else panic("one guess should be in")
       first = clock.show(times_in(taken)[0])
       refusal = "Sorry, the first guess is final. You've already guessed satellite 1: {first}."
@@ -186,19 +193,20 @@ test "a player who's told that they're late finds the contest closed, whatever t
 test "a guess that the disk fails to save can be typed again" {
   with_server(() => {
     _ = register("ann")
-    _ = send("ann", "contest")
+    lost = open_and_aim("ann", "contest", 1)
+    retyped = open_and_aim("ann", "contest", 2)
     set_disk_fault(:full)
-    expect send("ann", "day 1 12:00") == replies.guess_not_saved
+    expect send("ann", lost) == replies.guess_not_saved
     set_disk_fault(:ok)
-    expect is_in(send("ann", "day 2 12:00")) and saved_guess("ann", 1) == "day 2 12:00:00."
+    expect is_in(send("ann", retyped)) and saved_guess("ann", 1) == "{retyped}."
 
-    _ = send("ann", "contest")
+    unsure = open_and_aim("ann", "contest", 3)
     set_disk_fault(:error)
-    expect send("ann", "day 3 12:00") == replies.guess_maybe_saved
+    expect send("ann", unsure) == replies.guess_maybe_saved
     set_disk_fault(:ok)
     wait(1m)
-    _ = send("ann", "day 3 12:00")
-    expect saved_guess("ann", 2) == "day 3 12:00:00."
+    _ = send("ann", unsure)
+    expect saved_guess("ann", 2) == "{unsure}."
   })
 }
 
@@ -206,7 +214,7 @@ test "while the disk hangs, earlier replies arrive, and a guess isn't said to be
   with_server(() => {
     _ = register("ann")
     set_disk_fault(:slow(10m))
-    reply = send("ann", "contest\nday 1 12:00")
+    reply = send("ann", "contest\n12:00")
     expect reply.starts_with("Contest satellite 1") and reply.ends_with("(HH:MM)")
 
     set_disk_fault(:ok)
@@ -221,8 +229,7 @@ test "whatever fails, what two connections are told about their guesses is true"
     connect("other")
     expect can_log_in("other", "ann", key)
     connections = ["ann", "other"]
-    for connection in connections { _ = send(connection, "contest") }
-    guesses = ["day 7 12:00:00", "day 8 12:00:00"]
+    guesses = [open_and_aim("ann", "contest", 7), open_and_aim("other", "contest", 8)]
     answers = simulate(() => tasks.map_index(2, index => send(connections[index], guesses[index])))
 
     log_in_again("ann", key)
@@ -236,10 +243,17 @@ test "whatever fails, what two connections are told about their guesses is true"
   })
 }
 
+fn enter_ann_with_a_total_of_0() {
+  key = register("ann")
+  kill()
+  save_as_an_earlier_build("ann", key, 1, clock.on_day(9_999, 0))
+  start([])
+  log_in_again("ann", key)
+}
+
 test "results need no login, and wait until the closing has been saved" {
   with_server(() => {
-    _ = register("ann")
-    for line in ["contest", "day 9999 00:00"] { _ = send("ann", line) }
+    enter_ann_with_a_total_of_0()
     connect("visitor")
     set_clock("01 23:59:58")
     expect send("visitor", "results") == replies.no_results
@@ -281,9 +295,11 @@ test "a guess that's still being saved at the closing time is in the first resul
 test "whatever fails as a contest closes, its results are final, and count each guess that's in" {
   with_server(() => {
     key = register("ann")
-    for line in ["contest", "day 1 12:00", "contest"] { _ = send("ann", line) }
+    first = open_and_aim("ann", "contest", 1)
+    _ = send("ann", first)
+    second = open_and_aim("ann", "contest", 2)
     (answer, results) = simulate(() => {
-      answer = send("ann", "day 2 12:00")
+      answer = send("ann", second)
       set_clock("02 00:00:00")
       (answer, send("ann", "results"))
     })
@@ -292,8 +308,8 @@ test "whatever fails as a contest closes, its results are final, and count each 
     start([])
     log_in_again("ann", key)
     final = send("ann", "results")
-    expect final.contains("Satellite 1: day 1 12:00:00")
-    if is_in(answer) { expect final.contains("Satellite 2: day 2 12:00:00") }
+    expect final.contains("Satellite 1: {first}")
+    if is_in(answer) { expect final.contains("Satellite 2: {second}") }
     if results.starts_with("The results") { expect final == results }
     expect closing_time("ann") == "03-03 00:00"
   })
@@ -308,11 +324,6 @@ fn timed_reply(connection: Str, line: Str) -> (Text, Duration) {
   since = checkpoint()
   reply = send(connection, line)
   (reply, Duration.from_ms(checkpoint().at - since.at) - 150ms)
-}
-
-fn enter_ann_with_a_total_of_0() {
-  _ = register("ann")
-  for line in ["contest", "day 9999 00:00"] { _ = send("ann", line) }
 }
 
 test "everyone who asks for 'best' at the closing time gets the new total at once, and no sooner" {
@@ -372,12 +383,12 @@ test "data from before there were contests opens, and its players can register a
     for (name, bytes) in older_data { write_file("data/{name}", bytes) }
     start([])
     key = register("ann")
-    _ = send("ann", "contest")
-    expect is_in(send("ann", "day 1 12:00"))
+    guess = open_and_aim("ann", "contest", 1)
+    expect is_in(send("ann", guess))
 
     start([])
     log_in_again("ann", key)
-    expect saved_guess("ann", 1) == "day 1 12:00:00." and best_errors("ann", "cy") == [858]
+    expect saved_guess("ann", 1) == "{guess}." and best_errors("ann", "cy") == [858]
     expect top_rows("ann") == ["1. cy 11", "2. bo 0", "2. ann 0"]
   })
 }

@@ -1,8 +1,8 @@
 // One long story on the real main, in which each part goes on from the one before.
 import server/scenarios { close, kill, send_sigterm, start, wait, write_file }
 import ./client {
-  can_log_in, connect, fill_table_with_ties, log_in_again, register, send, set_clock, standings_in,
-  start_with_contest_minutes, times_in, top_rows, with_server,
+  can_log_in, connect, fill_table_with_ties, log_in_again, register, save_as_an_earlier_build, send,
+  set_clock, standings_in, start_with_contest_minutes, times_in, top_rows, with_server,
 }
 import ./clock { SkyTime }
 import ./main
@@ -123,7 +123,11 @@ fn Story.guess_and_crash(self, rises: [SkyTime]) {
   guess("bo", 5, rises[4] + 29)
   for index, rise in rises { guess("cy", index + 1, rise + 1_800) }
   expect send("cy", "contest").starts_with("All five of your guesses are in.")
-  guess("eve", 1, clock.on_day(9_999, 0))
+
+  kill()
+  save_as_an_earlier_build("eve", @key("eve"), 1, clock.on_day(9_999, 0))
+  start([])
+  @reconnect()
 
   satellites = @satellites()
   kill()
