@@ -30,9 +30,12 @@ fn fix_next_contest(first_seed: Int) -> List<SkyTime> {
 
 fn guess(name: Str, number: Int, time: SkyTime) {
   expect send(name, "contest {number}").starts_with("Contest satellite {number} of 5.")
-  expect send(name, clock.show(time))
-    == "Your guess for satellite {number} is in: {clock.show(time)}. "
-      + "Type 'contest' to go on, and 'results' once the contest has closed."
+  expect send(name, clock.show(time)) == confirmation(number, clock.show(time))
+}
+
+fn confirmation(number: Int, time: Str) -> Text {
+  "Your guess for satellite {number} is in: {time}. "
+    + "Type 'contest' to go on, and 'results' once the contest has closed."
 }
 
 fn heading(number: Int, closing_time: Str) -> Text {
@@ -234,7 +237,7 @@ fn Story.improve_and_crash(edit self, rises: [SkyTime]) -> List<SkyTime> {
 // Ann scores 100 in the open contest, which is then closed at this time. Returns the next's rises.
 fn score_100_and_close(rises: [SkyTime], day_and_time: Str) -> List<SkyTime> {
   guess("ann", 1, rises[0] + 5_400)
-  next_rises = fix_next_contest(150_000)
+  next_rises = fix_next_contest(264_693)  // Satellite 4's cutoff is then day 212 15:33:00.
   set_clock(day_and_time)
   expect standings_in(send("ann", "results")) == ["1. ann 100"]
   next_rises
@@ -248,6 +251,36 @@ fn Story.outlast_three_contests(self, first_rises: [SkyTime]) {
   @check_best_and_top()
   start([])
   @check_best_and_top()
+}
+
+const refusal = "That can't be right: it next rises within 24 hours of the cutoff, "
+  + "day 212 15:33:00. Your guess wasn't entered, so type another."
+
+fn Story.slip_and_retype(self) {
+  @reconnect()
+  for name in ["ann", "bo", "cy"] { _ = send(name, "contest 4") }
+  for slip in ["4 16:15", "1 6:15", "day 212 15:32:59", "day 213 15:33", "day 9999 00:00"] {
+    expect send("ann", slip) == refusal
+  }
+
+  expect send("ann", "212 15:33") == confirmation(4, "day 212 15:33:00")
+  expect send("bo", "day 213 15:32:59") == confirmation(4, "day 213 15:32:59")
+  expect send("cy", "15:32") == confirmation(4, "day 213 15:32:00")
+}
+
+fn Story.slip_until_too_late(self) {
+  best = send("fay", "best fay")
+  set_clock("02 12:50:00")
+  log_in_again("fay", @key("fay"))
+  _ = send("fay", "contest 4")
+  expect send("fay", "4 16:15") == refusal
+
+  set_clock("02 13:05:00")
+  expect send("fay", "4 16:15") == refusal
+  expect send("fay", "16:15").starts_with("Sorry, that's too late")
+
+  entrants = standings_in(send("fay", "results")).map(row => copy row.words().list()[1])
+  expect entrants.sorted() == ["ann", "bo", "cy"] and send("fay", "best fay") == best
 }
 
 test "contests are held and best totals kept, through a crash, a new schedule and a clock that's set back" {
@@ -281,6 +314,9 @@ test "contests are held and best totals kept, through a crash, a new schedule an
 
     rises_at_6 = story.tie_and_beat_totals(rises_at_5)
     story.outlast_three_contests(story.improve_and_crash(rises_at_6))
+
+    story.slip_and_retype()
+    story.slip_until_too_late()
   })
 }
 
