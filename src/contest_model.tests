@@ -14,13 +14,21 @@ with scenarios
 type Entrant = Int where 0 <= it < 12
 type Seat = left | right
 type Number = Int where 1 <= it <= 5
-type Aim = near | far | hopeless
 type ClockStep = ahead_a_little | ahead_a_lot | back
+
+table Aim   | seconds_after_cutoff: Int {
+  near      | 3_600
+  earliest  | 0
+  latest    | 86_399
+  too_early | -1
+  too_late  | 86_400
+  wrong_day | 30 * 86_400
+}
 
 type Step =
   | log_in(Seat, Entrant)
   | open(Seat, Number?)
-  | guess(Seat, Aim)
+  | guess(Seat, Aim, has_day: Bool)
   | move_clock(ClockStep)
   | restart(is_hourly: Bool)
 
@@ -77,20 +85,22 @@ fn Model.open(edit self, seat: Seat, picked: Number?) {
   @visits[Int(seat)].opened = Opened { closes_at: @closes_at, number, cutoff: times[10] }
 }
 
-fn Model.guess(edit self, seat: Seat, aim: Aim) {
+fn Model.guess(edit self, seat: Seat, aim: Aim, has_day: Bool) {
   entrant = @visits[Int(seat)].entrant
-  Opened { closes_at, number, cutoff } = @visits[Int(seat)].opened.take() else {
+  Opened { closes_at, number, cutoff } = @visits[Int(seat)].opened else {
     expect send(seat.name, "12:00") == replies.no_round
     return
   }
 
-  guess = cutoff + match aim {
-    :near => 3_600
-    :far => -7_200
-    :hopeless => 30 * 86_400
+  typed = clock.show(cutoff + aim.seconds_after_cutoff)
+  reply = send(seat.name, if has_day { typed } else { typed.last_bytes(8) })
+  if has_day and aim is :too_early | :too_late | :wrong_day {
+    expect reply.starts_with("That can't be right") and times_in(reply) == [cutoff]
+    return
   }
 
-  reply = send(seat.name, clock.show(guess))
+  guess = cutoff + aim.seconds_after_cutoff.floor_mod(86_400)
+  @visits[Int(seat)].opened = none
   if closes_at != @closes_at {
     expect reply.starts_with("Sorry, that's too late")
   } else if @saved(entrant, number) is some(first) {
@@ -194,12 +204,14 @@ test "whatever is guessed, and whatever the clock does, contests agree with a pl
     var model = Model { keys, closes_at: (checkpoint().at / 86_400_000 + 1) * 86_400 }
     for seat in Seat.all { connect(seat.name) }
 
-    // Eleven entrants start with a guess each, so that the list is full. Then both connections
-    // have the last one's first satellite open.
+    // Eleven entrants start with a slip and a guess each, so that the list is full. Then both
+    // connections have the last one's first satellite open.
     for entrant in 0..11 {
       model.log_in(:left, entrant)
       model.open(:left, none)
-      model.guess(:left, Aim.all[entrant % 3])
+      for index in [3 + entrant % 3, entrant % 3] {
+        model.guess(:left, Aim.all[index], has_day: true)
+      }
     }
 
     for seat in Seat.all {
@@ -212,7 +224,7 @@ test "whatever is guessed, and whatever the clock does, contests agree with a pl
       match step {
         :log_in(seat, entrant) => model.log_in(seat, entrant)
         :open(seat, picked) => model.open(seat, picked)
-        :guess(seat, aim) => model.guess(seat, aim)
+        :guess(seat, aim, has_day) => model.guess(seat, aim, has_day)
         :move_clock(by) => model.move_clock(by)
         :restart(is_hourly) => model.restart(is_hourly)
       }

@@ -265,6 +265,11 @@ pub fn Session.enter_guess(edit self, guess: Guess) -> Text {
       and time == time_meant(guess, opened.puzzle)
   }
 
+  // A player's one guess is never spent on a time that can't be right.
+  claim before Contests.enter(_, _, opened, time, _) {
+    0 <= time - opened.puzzle.cutoff < 24 * 3_600
+  }
+
   // The player only hears that it's in once the store has saved it.
   claim match old @open_satellite() {
     some(opened) => any saved_state.Database<State>.change<Entered>() returned outcome {
