@@ -22,11 +22,13 @@
 16. Registering and contests don't change the best rounds or `top`. All that contests add to `best` is the line with the best contest total.
 17. My best contest total is one that I really scored, in the contest that it names.
 18. It never falls, and only a higher total of mine replaces it.
+19. A contest guess is only entered if it's within the 24 hours from its cutoff, and the true rise is never refused.
+20. Whether a guess is refused as outside those 24 hours tells me nothing that the puzzle didn't.
 
 ## Other rules
 - An orbit is a circle around a planet with the Earth's size, mass and spin. Its period is 95 to 180 minutes, and its inclination 25° to 100°. The observer's latitude, north or south, is at most the inclination, and at most 65°.
 - A rise is the first whole second at which the satellite is above a flat horizon, by day or night. A rise right at the cutoff is the answer.
-- The cutoff is a whole minute on one of days 8 to 365. A guess may be on any day from 1 to 9999, even before the cutoff, and may start with the word `guess`.
+- The cutoff is a whole minute on one of days 8 to 365. A guess may start with the word `guess`. Its day is from 1 to 9999, and any other makes it a mistyped time.
 - Sightings are exact to the second, and working out the orbit from them is fair play. In a round from `play`, the true rise is shown once the guess is in.
 - Rounds are unlimited, and free to skip.
 - A mistyped time isn't a guess. Starting another round or disconnecting drops the open round, with no score and no answer shown.
@@ -40,7 +42,8 @@
 - A registration that may not have been saved shows its key, but doesn't log in.
 - Logging in drops the open round or contest satellite. `play` with no name, or with the login's own, stays logged in.
 - A refused `register`, `login` or `contest` leaves the open round open, and so does a `contest` that only gives a saved guess or says that all five are in.
-- A contest guess ends the open satellite, whether it's taken or refused. If the disk fails, the satellite stays open, so the guess can be typed again.
+- A contest guess ends the open satellite if it's taken, late or not the first. If the disk fails, the satellite stays open, so the guess can be typed again.
+- The refusal of a guess outside the 24 hours comes before any other reply to it, even once the contest has closed or while the disk hangs. Such a guess that an earlier build saved stays, and is scored like any other.
 - A contest guess is late if its turn to be saved comes at or after the closing time.
 - The first contest opens when the server starts. Each closes at the first closing time after it opened, so none are held while the server is stopped. Nothing ends one early.
 - A contest is only closed once that's saved. If the disk fails at the closing time, `contest` and `results` say so, and no guess is taken, until it works again. If it hangs, they wait.

@@ -29,7 +29,7 @@ Then connect with any line client, such as `nc 127.0.0.1 7000`. A round goes lik
 |-|-|
 | `play [NAME]` | start a round. The name is only needed the first time |
 | `16:15` or `16:15:30` | guess the first such time from the cutoff on |
-| `day 212 16:15` | guess a time on a given day |
+| `day 212 16:15` | guess a time on a given day. The word `day` may be left out, as in `212 16:15` |
 | `best [NAME]` | see your best rounds and best contest total, or another player's |
 | `top` | see the ten players whose best rounds add up to the most, and your own place if you aren't among them |
 | `register NAME` | claim a name for the contest, get its key, and log in |
@@ -55,6 +55,8 @@ Everyone gets the same five satellites, and one guess at each. The first guess t
     The cutoff is day 212 15:33:00. When does it next rise? (HH:MM)
     16:15
     Your guess for satellite 4 is in: day 212 16:15:00. Type 'contest' to go on, and 'results' once the contest has closed.
+
+A contest guess has to be at or after its cutoff, and less than 24 hours after it, as a time with no day always is. Any other is refused: nothing is saved, and the satellite stays open. A round from `play` takes any day.
 
 The standings go by the total of the scores. Among equals, whoever's last guess was saved first is listed first. Registering and contests don't change the best rounds or `top`, and anyone can still `play` under any name.
 

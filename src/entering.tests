@@ -223,6 +223,18 @@ test "while the disk hangs, earlier replies arrive, and a guess isn't said to be
   })
 }
 
+test "a guess that can't be right is refused at once, even if the disk fails or hangs" {
+  with_server(() => {
+    _ = register("ann")
+    _ = send("ann", "contest")
+    set_disk_fault(each(:full, :slow(10m)), optional: true)
+    expect send("ann", "4 16:15").starts_with("That can't be right")
+
+    set_disk_fault(:ok)
+    expect is_in(send("ann", "16:15"))
+  })
+}
+
 test "whatever fails, what two connections are told about their guesses is true" {
   with_server(() => {
     key = register("ann")

@@ -176,6 +176,11 @@ pub fn opening(found: Opening) -> Text {
   }
 }
 
+pub fn impossible_guess(puzzle: Puzzle) -> Text {
+  "That can't be right: it next rises within 24 hours of the cutoff, "
+    + "{clock.show(puzzle.cutoff)}. Your guess wasn't entered, so type another."
+}
+
 pub fn entered(opened: ContestPuzzle, guess: SkyTime, outcome: Entered) -> Text {
   match outcome {
     :saved => "Your guess for satellite {opened.number} is in: {clock.show(guess)}. "

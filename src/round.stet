@@ -94,6 +94,11 @@ fn split_at_cutoff(rises: [SkyTime], cutoff: Cutoff) -> Round? {
   Round { puzzle, next_rise: rises[next] }
 }
 
+// Goes by the cutoff alone, so it gives no hint of the answer.
+pub fn Puzzle.could_rise_at(self, time: SkyTime) -> Bool {
+  @cutoff <= time < @cutoff + seconds_per_day
+}
+
 // Returns when a clock next shows this time, counting from the cutoff.
 pub fn Puzzle.next_time_at(self, time: TimeOfDay) -> SkyTime {
   claim result % seconds_per_day == time and @cutoff <= result < @cutoff + seconds_per_day

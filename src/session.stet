@@ -252,8 +252,8 @@ pub fn Session.contest(edit self, picked: SatelliteNumber?) -> Text {
   replies.opening(opening)
 }
 
-// Guesses the open contest satellite, and waits until that's on disk. If the disk fails, the
-// satellite stays open.
+// Guesses the open contest satellite, and waits until that's on disk. If the guess can't be right,
+// or the disk fails, the satellite stays open.
 pub fn Session.enter_guess(edit self, guess: Guess) -> Text {
   claim @name == old @name and @login == old @login
   claim @open is :nothing or identical(self, old self)
@@ -270,8 +270,11 @@ pub fn Session.enter_guess(edit self, guess: Guess) -> Text {
     0 <= time - opened.puzzle.cutoff < 24 * 3_600
   }
 
-  // The player only hears that it's in once the store has saved it.
+  // The puzzle alone decides whether a guess is refused as impossible. The player only hears that
+  // one is in once the store has saved it.
   claim match old @open_satellite() {
+    some(opened) if is_impossible(guess, opened.puzzle) =>
+      result == replies.impossible_guess(opened.puzzle) and identical(self, old self)
     some(opened) => any saved_state.Database<State>.change<Entered>() returned outcome {
       result == replies.entered(opened, time_meant(guess, opened.puzzle), outcome)
         and Contests.enter returned outcome
@@ -284,6 +287,8 @@ pub fn Session.enter_guess(edit self, guess: Guess) -> Text {
   :satellite(opened) = @open else return replies.no_round
   login = @login else panic("a satellite is only open while the player is logged in")
   time = time_meant(guess, opened.puzzle)
+  if not opened.puzzle.could_rise_at(time) { return replies.impossible_guess(opened.puzzle) }
+
   minutes = @contest_minutes
   outcome = database.change(rules.no_caller(), (state, tx) => {
     claim state.has_same_rounds(old state)
@@ -301,6 +306,10 @@ pub fn Session.enter_guess(edit self, guess: Guess) -> Text {
   reply = replies.entered(opened, time, outcome)
   @open = :nothing
   reply
+}
+
+spec fn is_impossible(guess: Guess, puzzle: Puzzle) -> Bool {
+  guess is :exact(time) and not (0 <= time - puzzle.cutoff < 24 * 3_600)
 }
 
 pub fn Session.best(self, asked_for: Name?) -> Text {

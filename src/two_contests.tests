@@ -206,7 +206,7 @@ fn Story.tie_and_beat_totals(edit self, rises: [SkyTime]) -> List<SkyTime> {
   guess("bo", 1, rises[0])
   guess("bo", 2, rises[1] + 600)
   for index in 0..2 { guess("cy", index + 1, rises[index]) }
-  guess("fay", 3, rises[2] - 5_400)
+  guess("fay", 3, rises[2] + 5_400)
   @check_best_and_top()
 
   next_rises = fix_next_contest(400_000)
