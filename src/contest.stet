@@ -24,9 +24,13 @@ fn random_contest(closes_at: Moment) -> Contest uses Random {
   // Each puzzle is saved with its own answer.
   claim result.closes_at == closes_at and are_from_rounds(result.puzzles, result.rises)
 
+  // The right answer is never refused as a guess.
+  claim every i in 0..satellite_count { result.puzzles[i].could_rise_at(result.rises[i]) }
+
   var puzzles = List<Puzzle>(), rises = List<SkyTime>()
   for drawn in 0..satellite_count {
     invariant puzzles.size == drawn and are_from_rounds(puzzles, rises)
+    invariant every i in 0..drawn { puzzles[i].could_rise_at(rises[i]) }
 
     (puzzle, rise) = round.random_round().into_puzzle_and_answer()
     puzzles.push(puzzle)

@@ -76,6 +76,21 @@ test "every satellite rises at least twice a day, even at the ends of the ranges
   }
 }
 
+// The longest waits are for a low satellite that only just reaches the observer's latitude.
+test "a satellite never goes 17 hours without rising" (
+  period: Percent,
+  phase: Percent,
+  tilt: Percent,
+  latitude: Percent,
+) {
+  set_time_limit(120s)
+  end = 7 * seconds_per_day
+  for satellite in [satellite_at(period, phase, tilt, latitude), satellite_at(4, phase, tilt, 0)] {
+    times: List<Int> = [0] + satellite.rises_between(0, end).map(rise => Int(rise)) + [end]
+    for index in 1..times.size { expect times[index] - times[index - 1] < 17 * 3_600 }
+  }
+}
+
 // Returns how far each element is across the range that NOTES.md gives it, from 0 to 1.
 fn shares_of_ranges(satellite: Satellite) -> List<F64> {
   Elements { period, phase, inclination, latitude } = reveal satellite.elements

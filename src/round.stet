@@ -25,7 +25,7 @@ pub Puzzle is store.Row
 
 // A round can't be copied, and each way to learn its answer uses it up.
 pub unique type Round { pub readonly puzzle: Puzzle, next_rise: SkyTime }
-  claim @next_rise >= @puzzle.cutoff
+  claim 0 <= @next_rise - @puzzle.cutoff < seconds_per_day
 
 pub data Verdict { guess: SkyTime, rise: SkyTime, minutes_off: Size }
 
@@ -69,7 +69,7 @@ fn round_for(satellite: Satellite, cutoff: Cutoff) -> Round {
   claim result.puzzle.cutoff == cutoff and result.is_honest_about(rises_around(satellite, cutoff))
 
   rises = rises_around(satellite, cutoff)
-  split_at_cutoff(rises, cutoff) else panic("every satellite rises at least twice a day")
+  split_at_cutoff(rises, cutoff) else panic("no satellite goes a day without rising")
 }
 
 fn rises_around(satellite: Satellite, cutoff: Cutoff) -> List<SkyTime> {
@@ -79,7 +79,7 @@ fn rises_around(satellite: Satellite, cutoff: Cutoff) -> List<SkyTime> {
   satellite.rises_between(cutoff - search_span, cutoff + search_span)
 }
 
-// Returns none if there are too few rises on either side of the cutoff.
+// Returns none if there are too few rises before the cutoff, or none within a day after it.
 fn split_at_cutoff(rises: [SkyTime], cutoff: Cutoff) -> Round? {
   proved require every i in 1..rises.size { rises[i - 1] < rises[i] }
 
@@ -88,7 +88,7 @@ fn split_at_cutoff(rises: [SkyTime], cutoff: Cutoff) -> Round? {
   }
 
   next = try rises.find_where(rise => rise >= cutoff)
-  if next < sighting_count { return none }
+  if next < sighting_count or rises[next] >= cutoff + seconds_per_day { return none }
 
   puzzle = Puzzle { sightings: copy rises[next - sighting_count..next], cutoff }
   Round { puzzle, next_rise: rises[next] }

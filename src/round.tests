@@ -22,6 +22,12 @@ test "there's no round without ten sightings and a rise to come" {
   expect split_at_cutoff(rises_at([-10, -9, -8, -7, -6, -5, -4, -3, -2, -1]), some_cutoff) is none
 }
 
+test "there's no round whose answer a contest would refuse" {
+  sightings = rises_at([-10, -9, -8, -7, -6, -5, -4, -3, -2, -1])
+  expect split_at_cutoff(sightings + [some_cutoff + 86_399], some_cutoff) is not none
+  expect split_at_cutoff(sightings + [some_cutoff + 86_400], some_cutoff) is none
+}
+
 // That's what lets a player leave the day out of a guess.
 test "the next rise is always within a day of the cutoff" {
   for _ in 0..300 {
