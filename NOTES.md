@@ -44,6 +44,7 @@
 - A refused `register`, `login` or `contest` leaves the open round open, and so does a `contest` that only gives a saved guess or says that all five are in.
 - A contest guess ends the open satellite if it's taken, late or not the first. If the disk fails, the satellite stays open, so the guess can be typed again.
 - The refusal of a guess outside the 24 hours comes before any other reply to it, even once the contest has closed or while the disk hangs. Such a guess that an earlier build saved stays, and is scored like any other.
+- A time that's typed with nothing open is answered with a pointer to `play`, and to `contest` too if the player is logged in.
 - A contest guess is late if its turn to be saved comes at or after the closing time.
 - The first contest opens when the server starts. Each closes at the first closing time after it opened, so none are held while the server is stopped. Nothing ends one early.
 - A contest is only closed once that's saved. If the disk fails at the closing time, `contest` and `results` say so, and no guess is taken, until it works again. If it hangs, they wait.

@@ -88,7 +88,7 @@ fn Model.open(edit self, seat: Seat, picked: Number?) {
 fn Model.guess(edit self, seat: Seat, aim: Aim, has_day: Bool) {
   entrant = @visits[Int(seat)].entrant
   Opened { closes_at, number, cutoff } = @visits[Int(seat)].opened else {
-    expect send(seat.name, "12:00") == replies.no_round
+    expect send(seat.name, "12:00") == replies.nothing_open
     return
   }
 

@@ -37,6 +37,7 @@ test "the contest needs a login, which only playing under another name ends" {
     }
 
     expect send("ann", "12:00").starts_with("It rose on")
+    expect send("ann", "12:00") == replies.no_round
     expect can_log_in("ann", "ann", key)
     expect send("ann", "contest").starts_with("Contest satellite 1 of 5.")
   })
@@ -121,7 +122,7 @@ test "'contest' opens the first satellite that hasn't been guessed, until all fi
     expect send("ann", clock.show(cutoff + 600).last_bytes(8))
       == "Your guess for satellite 2 is in: {clock.show(cutoff + 600)}. "
         + "Type 'contest' to go on, and 'results' once the contest has closed."
-    expect send("ann", "12:00") == replies.no_round
+    expect send("ann", "12:00") == replies.nothing_open
 
     guesses = [1, 3, 4, 5].map(number => {
       puzzle = send("ann", "contest")
@@ -150,7 +151,7 @@ test "a guess is for whatever was opened last, and logging in drops that" {
     for line in ["login ann {key}", "register bo"] {
       _ = send("ann", "contest 2")
       _ = send("ann", line)
-      expect send("ann", "12:00") == replies.no_round
+      expect send("ann", "12:00") == replies.nothing_open
     }
   })
 }
@@ -180,7 +181,7 @@ test "a player who's told that they're late finds the contest closed, whatever t
     _ = send("ann", "contest")
     set_clock("02 00:00:00")
     expect send("ann", "12:00").contains("too late: entries closed at 2027-03-02 00:00 UTC.")
-    expect send("ann", "12:00") == replies.no_round
+    expect send("ann", "12:00") == replies.nothing_open
 
     power_loss()
     set_clock("01 23:00:00")

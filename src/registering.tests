@@ -36,7 +36,7 @@ test "logging in drops the open round, and a refusal leaves it" {
     for line in ["login ann {key}", "register bo"] {
       _ = send("ann", "play")
       _ = send("ann", line)
-      expect send("ann", "12:00") == replies.no_round
+      expect send("ann", "12:00") == replies.nothing_open
     }
   })
 }

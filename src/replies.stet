@@ -39,6 +39,9 @@ pub const no_name = "Who's watching? Type 'play' and your name, as in 'play ann'
 
 pub const no_round = "There's no round to guess at. Type 'play' to start one."
 
+pub const nothing_open =
+  "There's nothing open to guess at. Type 'contest' for a contest satellite, or 'play' for a round."
+
 pub fn mistake(kind: Mistake) -> Text {
   match kind {
     :unknown_command => "That isn't a command. Type 'help' for the list."

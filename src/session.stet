@@ -44,6 +44,11 @@ pub spec fn Session.open_satellite(self) -> ContestPuzzle? {
 
 pub fn Session.has_open_satellite(self) -> Bool { @open is :satellite(_) }
 
+// The reply to a guess when nothing is open.
+pub fn Session.nothing_to_guess(self) -> Text {
+  if @login is none { replies.no_round } else { replies.nothing_open }
+}
+
 // Starts a round, and drops whatever is still open. Playing under another name logs out.
 pub fn Session.play(edit self, new_name: Name?) -> Text {
   claim @name == (new_name else old @name)
@@ -281,10 +286,10 @@ pub fn Session.enter_guess(edit self, guess: Guess) -> Text {
     }
       or (saved_state.Database.change failed _
         and (result == replies.guess_not_saved or result == replies.guess_maybe_saved))
-    none => result == replies.no_round
+    none => result == (old self).nothing_to_guess()
   }
 
-  :satellite(opened) = @open else return replies.no_round
+  :satellite(opened) = @open else return @nothing_to_guess()
   login = @login else panic("a satellite is only open while the player is logged in")
   time = time_meant(guess, opened.puzzle)
   if not opened.puzzle.could_rise_at(time) { return replies.impossible_guess(opened.puzzle) }

@@ -48,6 +48,7 @@ pub fn handle_connection(edit connection: listener.Connection, contest_minutes: 
       or is_line(bytes, replies.farewell)
       or is_line(bytes, replies.stranger)
       or is_line(bytes, replies.no_round)
+      or is_line(bytes, replies.nothing_open)
       or (last replies.mistake returned reply and is_line(bytes, reply))
       or (last Session.leaders returned reply and is_line(bytes, reply))
       or (last Session.play returned reply and is_line(bytes, reply))
@@ -120,7 +121,7 @@ pub fn handle_connection(edit connection: listener.Connection, contest_minutes: 
       :guess(guess) if is_entry => visit.enter_guess(guess)
       :guess(guess) => match visit.guess(guess) {
         some(finished) => "{show_and_save(edit connection, visit, finished)} {replies.play_again}"
-        none => replies.no_round
+        none => visit.nothing_to_guess()
       }
       :best(name) => visit.best(name)
       :login(name, key) => visit.log_in(name, key)

@@ -93,7 +93,7 @@ fn Story.register_five(edit self) {
   expect send("second", "play ann").starts_with("A new satellite!")
   expect send("second", "contest") == replies.no_login
   expect can_log_in("second", "ann", @key("ann").upper_ascii())
-  expect send("second", "12:00") == replies.no_round
+  expect send("second", "12:00") == replies.nothing_open
 
   for name in ["bo", "cy", "eve", "fay"] { @keys[name] = register(name) }
   expect send("second", "best eve") == "eve has no rounds yet."
