@@ -156,6 +156,26 @@ test "a guess is for whatever was opened last, and logging in drops that" {
   })
 }
 
+test "being told that all five are in drops the open satellite, but not an open round" {
+  with_server(() => {
+    key = register("ann")
+    connect("other")
+    expect can_log_in("other", "ann", key)
+    _ = send("other", "contest 1")
+    for _ in 0..5 {
+      for line in ["contest", "12:00"] { _ = send("ann", line) }
+    }
+
+    _ = send("ann", "play")
+    for connection in ["ann", "other"] {
+      expect send(connection, "contest").starts_with("All five of your guesses are in.")
+    }
+
+    expect send("other", "13:00") == replies.nothing_open
+    expect send("ann", "13:00").starts_with("It rose on")
+  })
+}
+
 test "of the guesses that a player's connections send at once, just the one that's in is saved" {
   with_server(() => {
     key = register("ann")

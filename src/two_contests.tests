@@ -283,6 +283,34 @@ fn Story.slip_until_too_late(self) {
   expect entrants.sorted() == ["ann", "bo", "cy"] and send("fay", "best fay") == best
 }
 
+fn Story.look_back_at_a_guess(self) {
+  nothing_open = "There's nothing open to guess at. "
+    + "Type 'contest' for a contest satellite, or 'play' for a round."
+  set_clock("02 13:10:00")
+  log_in_again("ann", @key("ann"))
+  saved = times_in(send("ann", "contest 4"))[10]
+  guess("ann", 4, saved)
+
+  _ = send("ann", "contest 1")
+  expect send("ann", "contest 4") == "You've already guessed satellite 4: {clock.show(saved)}."
+  expect send("ann", "16:15") == nothing_open
+
+  expect send("ann", "contest").starts_with(heading(1, "14:00"))
+  expect send("ann", "16:15").starts_with("Your guess for satellite 1 is in")
+  expect send("ann", "16:15") == nothing_open
+
+  connect("visitor")
+  expect send("visitor", "16:15") == "There's no round to guess at. Type 'play' to start one."
+}
+
+fn keep_a_round_and_a_satellite_open() {
+  for line in ["play", "contest 4"] { _ = send("ann", line) }
+  expect send("ann", "4 16:15").contains(", and you said day 4 16:15:00.\n")
+
+  for line in ["contest 2", "contest 6"] { _ = send("ann", line) }
+  expect send("ann", "16:15").starts_with("Your guess for satellite 2 is in")
+}
+
 test "contests are held and best totals kept, through a crash, a new schedule and a clock that's set back" {
   set_time_limit(120s)
   rises = fix_next_contest(1)
@@ -317,6 +345,8 @@ test "contests are held and best totals kept, through a crash, a new schedule an
 
     story.slip_and_retype()
     story.slip_until_too_late()
+    story.look_back_at_a_guess()
+    keep_a_round_and_a_satellite_open()
   })
 }
 
