@@ -67,6 +67,7 @@ fn Model.log_in(edit self, seat: Seat, entrant: Entrant) {
 fn Model.open(edit self, seat: Seat, picked: Number?) {
   entrant = @visits[Int(seat)].entrant
   reply = send(seat.name, if picked is some(number) { "contest {number}" } else { "contest" })
+  @visits[Int(seat)].opened = none  // Whatever the reply is about, no earlier satellite stays open.
   unguessed = [1, 2, 3, 4, 5].filter(number => @saved(entrant, number) is none)
   if picked is none and unguessed.is_empty() {
     expect reply.starts_with("All five of your guesses are in.")
@@ -213,6 +214,10 @@ test "whatever is guessed, and whatever the clock does, contests agree with a pl
         model.guess(:left, Aim.all[index], has_day: true)
       }
     }
+
+    // Each run also has a look back at a saved guess while another satellite is open.
+    for number in [2, 1] { model.open(:left, number) }
+    model.guess(:left, :near, has_day: false)
 
     for seat in Seat.all {
       model.log_in(seat, 11)

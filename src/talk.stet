@@ -2,7 +2,7 @@
 import net
 import server/listener
 import server/saved_state
-import ./contest { ContestMinutes }
+import ./contest { ContestMinutes, Contests }
 import ./protocol
 import ./replies
 import ./round { Round }
@@ -169,11 +169,14 @@ spec fn has_sent_puzzle_of(visit: Session) -> Bool {
   }
 }
 
+// An open satellite has been sent, and `contest` hasn't told the player about any other since.
 spec fn has_sent_satellite_of(visit: Session) -> Bool {
   if visit.open_satellite() is some(opened) {
-    any listener.Connection.send(_, bytes) returned _ {
-      is_line(bytes, replies.opening(:puzzle(opened)))
-    }
+    last Contests.opening returned told
+      and told == :puzzle(opened)
+      and any listener.Connection.send(_, bytes) returned _ {
+        is_line(bytes, replies.opening(told))
+      }
   } else {
     true
   }
