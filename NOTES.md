@@ -24,6 +24,7 @@
 18. It never falls, and only a higher total of mine replaces it.
 19. A contest guess is only entered if it's within the 24 hours from its cutoff, and the true rise is never refused.
 20. Whether a guess is refused as outside those 24 hours tells me nothing that the puzzle didn't.
+21. A contest guess is only entered for the satellite that `contest` last told me about.
 
 ## Other rules
 - An orbit is a circle around a planet with the Earth's size, mass and spin. Its period is 95 to 180 minutes, and its inclination 25° to 100°. The observer's latitude, north or south, is at most the inclination, and at most 65°.
@@ -41,7 +42,7 @@
 - Each registration is one of its address's 500 names, even if the name has rounds. A registered name is one of the 100,000 players, so its first round counts toward neither limit. Past either limit, a registration is refused.
 - A registration that may not have been saved shows its key, but doesn't log in.
 - Logging in drops the open round or contest satellite. `play` with no name, or with the login's own, stays logged in.
-- A refused `register`, `login` or `contest` leaves the open round open, and so does a `contest` that only gives a saved guess or says that all five are in.
+- A refused `register`, `login` or `contest` leaves the open round or contest satellite open. A `contest` that only gives a saved guess, or says that all five are in, drops an open contest satellite, but not a round from `play`.
 - A contest guess ends the open satellite if it's taken, late or not the first. If the disk fails, the satellite stays open, so the guess can be typed again.
 - The refusal of a guess outside the 24 hours comes before any other reply to it, even once the contest has closed or while the disk hangs. Such a guess that an earlier build saved stays, and is scored like any other.
 - A time that's typed with nothing open is answered with a pointer to `play`, and to `contest` too if the player is logged in.

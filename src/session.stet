@@ -230,7 +230,8 @@ fn Session.switch_to(edit self, login: Login) {
   @open = :nothing
 }
 
-// Opens a contest satellite, in place of any open round.
+// Opens a contest satellite, in place of any open round. If it has been guessed, or they all have,
+// an open round stays, but an earlier satellite doesn't.
 pub fn Session.contest(edit self, picked: SatelliteNumber?) -> Text {
   claim @name == old @name and @login == old @login
 
@@ -244,6 +245,8 @@ pub fn Session.contest(edit self, picked: SatelliteNumber?) -> Text {
         and result == replies.opening(opening)
         and if opening is :puzzle(opened) {
           @open_satellite() == opened
+        } else if (old self).has_open_satellite() {
+          @open is :nothing
         } else {
           identical(self, old self)
         }
@@ -253,7 +256,11 @@ pub fn Session.contest(edit self, picked: SatelliteNumber?) -> Text {
   schedule.catch_up(@contest_minutes) catch _ { return replies.contest_unavailable }
 
   opening = database.state().contests.opening(login, picked)
-  if opening is :puzzle(opened) { @open = :satellite(opened) }
+  match opening {
+    :puzzle(opened) => @open = :satellite(opened)
+    :guessed(_, _) | :all_guessed => if @has_open_satellite() { @open = :nothing }
+  }
+
   replies.opening(opening)
 }
 
