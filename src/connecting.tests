@@ -34,3 +34,48 @@ test "a newcomer whose first lines aren't commands can still play" {
     expect is_just_a_round(send("ann", "play ann"))
   })
 }
+
+// Sends the bytes in pieces of this size, and returns all that came back. That's none if the server
+// hung up.
+fn send_in_pieces(connection: Str, bytes: [u8], piece_size: Size) -> Text? {
+  var received = List<u8>()
+  for piece in bytes.chunks(piece_size) {
+    reply = write_bytes(connection, piece, 10ms)
+    if reply.is_closed() { return none }
+    received.extend(reply.bytes())
+  }
+
+  received.utf8_lossy()
+}
+
+type Verb = u8 where 251 <= it <= 254
+type Unseen = mark | option(Verb, u8)
+type Unseens = List<Unseen> where it.size <= 6
+type PieceSize = Int where 1 <= it <= 8
+
+// The last few only begin as a mark or an option request does.
+const first_lines: List<List<u8>> = ["best bo", "top", "", "paly ann", "12:99", "EHLO there"].map(
+  line => copy line.bytes
+) + [[255], [255, 250, 1], [255, 255, 1], [239], [239, 187], [239, 187, 190]]
+
+test "whatever unseen bytes come first, and however it's split, a first line is like a later one" (
+  unseens: Unseens,
+  piece_size: PieceSize,
+) {
+  set_time_limit(120s)
+  preamble: List<u8> = unseens.flat_map(unseen => match unseen {
+    :mark => byte_order_mark
+    :option(verb, option) => [255, verb, option]
+  })
+
+  with_server(() => {
+    connect("regular")
+    _ = send("regular", "help")
+    for index, line in first_lines {
+      lines = concat([line, "\nbest cy\n"])
+      expected = send_in_pieces("regular", lines, lines.size) else panic("it was cut off")
+      connect("new-{index}")
+      expect send_in_pieces("new-{index}", preamble + lines, piece_size) == expected
+    }
+  })
+}

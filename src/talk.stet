@@ -41,6 +41,9 @@ pub fn handle_connection(edit connection: listener.Connection, contest_minutes: 
   // Each round that's judged is then handed to the store, even if the connection fails.
   claim after Session.guess() returned some(_) { Session.save_round called }
 
+  // The listener may end a connection, but no line that a player types does, except `quit`.
+  claim if succeeds { last protocol.parse returned :quit }
+
   // Nothing is sent but fixed words, and the replies that commands made.
   claim before listener.Connection.send(_, bytes) {
     is_line(bytes, replies.welcome)
