@@ -1,6 +1,6 @@
 // These tests are about the first bytes that a client sends to the real main.
 import server/scenarios { write_bytes }
-import ./client { connect, send, times_in, with_server }
+import ./client { connect, register, send, times_in, with_server }
 
 with scenarios
 
@@ -77,5 +77,17 @@ test "whatever unseen bytes come first, and however it's split, a first line is 
       connect("new-{index}")
       expect send_in_pieces("new-{index}", preamble + lines, piece_size) == expected
     }
+  })
+}
+
+// A web page can make its visitor's browser post to any port, with lines of the page's choice.
+test "a web browser's request ends the connection, and none of its lines runs" {
+  set_time_limit(120s)
+  path = "/".pad_end(each(1, 1_010, 1_011, 2_000), 'a')
+  request = "{each("POST", "GET", "OPTIONS")} {path} HTTP/1.1\r\nHost: x\r\n\r\nregister web\r\n"
+  with_server(() => {
+    connect("browser")
+    expect send_in_pieces("browser", request, each(1, 100, request.size)) is none
+    _ = register("web")
   })
 }
