@@ -1,6 +1,6 @@
 // These tests are about the first bytes that a client sends to the real main.
-import server/scenarios { write_bytes }
-import ./client { connect, register, send, times_in, with_server }
+import server/scenarios { checkpoint, send_sigterm, wait, write_bytes }
+import ./client { connect, receive, register, send, times_in, with_server }
 
 with scenarios
 
@@ -89,5 +89,39 @@ test "a web browser's request ends the connection, and none of its lines runs" {
     connect("browser")
     expect send_in_pieces("browser", request, each(1, 100, request.size)) is none
     _ = register("web")
+  })
+}
+
+test "an option that looks like a line ending isn't one, and no option counts toward a line's size" {
+  with_server(() => {
+    connect("ann")
+    options: List<u8> = [255, 253, each('\n', '\r', 255)]
+    bytes = concat([byte_order_mark, options, byte_order_mark, "best bo".pad_end(1_024), "\n"])
+    expect send_in_pieces("ann", bytes, each(1, bytes.size)) == "bo has no rounds yet.\n"
+  })
+}
+
+test "those bytes are only ignored at the start of a connection" {
+  with_server(() => {
+    connect("ann")
+    bytes = concat(["\n", each(byte_order_mark, telnet_options), "top\n"])
+    expect send_in_pieces("ann", bytes, bytes.size) == "{not_a_command}\n"
+  })
+}
+
+test "a client that has only sent options may think for half an hour, and holds up no shutdown" {
+  with_server(() => {
+    connect("ann")
+
+    // Half an option is like half a line, which a shutdown gives a few seconds to arrive.
+    (size, limit_ms) = each((3, 1_000), (21, 1_000), (4, 4_000))
+    expect send_in_pieces("ann", telnet_options[..size], size) == ""
+    wait(29m)
+    expect receive("ann") == ""
+
+    since = checkpoint()
+    send_sigterm()
+    expect checkpoint().at - since.at < limit_ms
+    expect receive("ann") == "The server is shutting down. Goodbye."
   })
 }

@@ -534,12 +534,8 @@ test "a visitor can ask for help, look up a player and leave" {
   })
 }
 
-test "a client that doesn't open with a command is dropped, but a later typo is forgiven" {
+test "a typo is forgiven" {
   with_server(() => {
-    connect("stranger")
-    reply = write_bytes("stranger", "\nEHLO there\nhelp\n", 1s)
-    expect reply.bytes() == "{replies.stranger}\n" and reply.is_closed()
-
     connect("ann")
     _ = send("ann", "help")
     expect send("ann", "hlep") == "That isn't a command. Type 'help' for the list."

@@ -23,6 +23,19 @@ pub type Command =
 
 pub type Mistake = unknown_command | bad_name | bad_time | bad_login | bad_satellite
 
+// What a client may send before its first line, unseen by the player.
+pub type Preamble = found(size: Size) | too_soon_to_tell | absent
+
+// Looks for one UTF-8 byte order mark, or one of telnet's option requests, at the start of the
+// input.
+pub fn preamble_in(input: [u8]) -> Preamble {
+  match input {
+    [239, 187, 191, ..] | [255, 251..=254, _, ..] => :found(3)
+    [] | [239] | [239, 187] | [255] | [255, 251..=254] => :too_soon_to_tell
+    else => :absent
+  }
+}
+
 pub fn parse(line: [u8]) -> Command {
   text = (line.utf8() else fail Mistake.unknown_command).lower_ascii()
   words = text.words().list()

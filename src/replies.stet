@@ -33,8 +33,6 @@ pub const help = """
 
 pub const farewell = "Clear skies!"
 
-pub const stranger = "That isn't a command. Connect again, and type 'help' for the list."
-
 pub const no_name = "Who's watching? Type 'play' and your name, as in 'play ann'."
 
 pub const no_round = "There's no round to guess at. Type 'play' to start one."

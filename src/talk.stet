@@ -11,6 +11,7 @@ import ./session { Finished, Session }
 
 const max_line_size = 1_024
 
+// `http` has to stay off, since that's what makes the listener hang up on a web browser.
 pub const options: listener.Options = listener.Options {
   idle_timeout: 30m,  // A player may take a while to study the sightings.
   shutdown_timeout: 4s,
@@ -49,7 +50,6 @@ pub fn handle_connection(edit connection: listener.Connection, contest_minutes: 
     is_line(bytes, replies.welcome)
       or is_line(bytes, replies.help)
       or is_line(bytes, replies.farewell)
-      or is_line(bytes, replies.stranger)
       or is_line(bytes, replies.no_round)
       or is_line(bytes, replies.nothing_open)
       or (last replies.mistake returned reply and is_line(bytes, reply))
@@ -68,6 +68,7 @@ pub fn handle_connection(edit connection: listener.Connection, contest_minutes: 
   claim never uses network except [
     listener.Connection.send,
     listener.Connection.flush,
+    listener.Connection.fill_buffer,
     listener.Connection.read_line,
     listener.Connection.source,
   ]
@@ -79,6 +80,7 @@ pub fn handle_connection(edit connection: listener.Connection, contest_minutes: 
     Session.enter_guess,
     schedule.catch_up,
     listener.Connection.send,
+    listener.Connection.fill_buffer,
     listener.Connection.read_line,
   ]
   claim never uses Stdout
@@ -92,7 +94,9 @@ pub fn handle_connection(edit connection: listener.Connection, contest_minutes: 
   ]
 
   connection.send("{replies.welcome}\n")
-  var visit = Session.new(connection.source(), contest_minutes), has_sent_command = false
+  skip_preamble(edit connection)
+
+  var visit = Session.new(connection.source(), contest_minutes)
   loop {
     invariant has_sent_puzzle_of(visit)
     invariant has_sent_satellite_of(visit)
@@ -100,12 +104,6 @@ pub fn handle_connection(edit connection: listener.Connection, contest_minutes: 
     connection.mark_idle()  // A shutdown doesn't wait for a connection that is between requests.
     line = connection.read_line(max_line_size)
     command = protocol.parse(line) catch mistake {
-      // A client that opens with something else may be speaking another protocol, so its later
-      // lines mustn't run as commands. A player's typo shouldn't cost them their round, though.
-      if mistake is :unknown_command and not has_sent_command {
-        return connection.send("{replies.stranger}\n")
-      }
-
       connection.send("{replies.mistake(mistake)}\n")
       continue
     }
@@ -133,8 +131,19 @@ pub fn handle_connection(edit connection: listener.Connection, contest_minutes: 
       :results => visit.results()
     }
 
-    has_sent_command = true
     connection.send("{reply}\n")
+  }
+}
+
+// This comes before any line is read, since a telnet option can be the same byte as a line ending.
+fn skip_preamble(edit connection: listener.Connection) {
+  loop {
+    connection.mark_idle()
+    match protocol.preamble_in(connection.buffered()) {
+      :found(size) => connection.skip(size)
+      :too_soon_to_tell => connection.fill_buffer()
+      :absent => return
+    }
   }
 }
 
