@@ -148,6 +148,36 @@ def check_that_a_contest_shows_only_its_puzzles():
             assert CONTEST_PUZZLE.fullmatch(puzzle), puzzle
 
 
+def check_that_a_contest_takes_just_the_day_after_the_cutoff():
+    with Client() as client:
+        assert "Your key is" in client.ask("register slipper", 2)
+        cutoff = times_in(client.ask("contest 4", 13))[-1]
+        for slip in ["4 16:15", "day 9999 23:59:59"]:
+            refusal = client.ask(slip, 1)
+            assert refusal.startswith("That can't be right") and times_in(refusal) == [cutoff]
+        assert " is in: " in client.ask("16:15", 1)
+
+
+def check_that_a_flood_of_options_holds_nobody_up():
+    options = b"".join(bytes([255, 251 + option % 4, option]) for option in range(256)) * 40_000
+    with Client() as greedy, Client() as polite, ThreadPoolExecutor() as pool:
+        flood = pool.submit(greedy.socket.sendall, options)
+        while not flood.done():
+            asked = time.monotonic()
+            assert polite.ask("best nobody", 1) == "nobody has no rounds yet.\n"
+            assert time.monotonic() - asked < 2
+        flood.result()
+        assert PUZZLE.fullmatch(greedy.ask("\ufeffplay greedy", 12))
+
+
+def check_that_a_browser_runs_nothing():
+    for path in ["/", "/".ljust(2_000, "a")]:
+        with Client() as browser, contextlib.suppress(ConnectionResetError):
+            browser.socket.sendall(f"POST {path} HTTP/1.1\r\n\r\nregister web\r\n".encode())
+            assert browser.replies.read() in ["", "That line is too long. Goodbye.\n"]
+    assert is_registered("web", "127.0.0.6")
+
+
 with running_server():
     names = [f"player-{number}" for number in range(100)]
     with ThreadPoolExecutor(len(names)) as players:
@@ -163,6 +193,9 @@ with running_server():
     check_that_each_address_has_its_own_names()
     check_that_each_address_can_register_500_names()
     check_that_a_contest_shows_only_its_puzzles()
+    check_that_a_contest_takes_just_the_day_after_the_cutoff()
+    check_that_a_flood_of_options_holds_nobody_up()
+    check_that_a_browser_runs_nothing()
 
 with running_server():
     check_leaders(results)
