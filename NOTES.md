@@ -1,7 +1,7 @@
 # Notes
 
 ## Open questions
-- Is it right that a contest only counts toward `best` once it has closed? The ticket for the best contest total says that every contest with a guess counts, but an open contest's total would show how close each guess was, to anyone. That breaks rule 11, so the rule was kept.
+None.
 
 ## Rules that must always hold
 1. Nobody is ever shown a satellite's period, phase or inclination, or the observer's latitude, in a reply or in the log, and they're never saved.
@@ -50,7 +50,7 @@
 - The first contest opens when the server starts. Each closes at the first closing time after it opened, so none are held while the server is stopped. Nothing ends one early.
 - A contest is only closed once that's saved. If the disk fails at the closing time, `contest` and `results` say so, and no guess is taken, until it works again. If it hangs, they wait.
 - Among equal totals in a contest, whoever's last guess was saved first is listed first, even if that guess scored nothing.
-- The best contest total is the player's highest in any closed contest that they have a guess in, even if it's 0, and between equal totals the earlier contest stays. It's kept for good, and anyone may see it. A player whose only guesses are in the open contest has none yet.
+- The best contest total is the player's highest in any closed contest that they have a guess in, even if it's 0, and between equal totals the earlier contest stays. It's kept for good, unless an earlier build is run on the data, and anyone may see it. A contest only counts once it has closed, so a player whose only guesses are in the open one has none yet.
 - In data from before there were best contest totals, the contest that `results` showed counts, and so does an earlier one if the player's entry in it was still saved.
 - If a player has a guess in a contest that's due to close, `best` for that player waits for the closing to be saved, but for a second at most. If the disk fails or hangs, it then answers without that contest.
 - A verdict is sent before its round is saved, and the round is saved even if the player has left. The line about the save follows, so while the disk hangs, that line and the connection's later commands wait, for as long as it takes.

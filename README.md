@@ -64,11 +64,13 @@ Once a contest that you have a guess in has closed, `best` ends with your highes
 
     Best contest total: 1500 (2027-03-02 00:00 UTC).
 
-It's kept for good, and anyone can see it. Between equal totals, the earlier contest stays. The open contest doesn't count yet, since its total would hint at its answers.
+It's kept however many contests follow, and anyone can see it. Between equal totals, the earlier contest stays. The open contest doesn't count yet, since its total would hint at its answers.
 
 A contest closes at midnight UTC, and the next one opens. With `--contest-minutes N`, they close every N minutes from midnight instead, where N has to be a positive divisor of 1,440. A contest that's already open keeps its closing time. There's no way to end a contest early, even one that opened while the clock was wrong.
 
 - **A lost key is gone.** It's shown once, and the server only keeps a hash of it, so nobody can log in to that name again.
+- **A name can be taken without anyone having its key.** That happens if you hang up, or the server crashes, after `register` is saved but before you've read the reply. The server can't know what you've read, so you then need another name.
+- **Don't go back to an earlier build.** One from before there were best contest totals opens the same data without a warning, and can lose those totals for good.
 - **One person could register several names,** and so get several tries at each satellite.
 - Keys aren't encrypted on their way to or from the server, and the open contest's answers are in the data folder.
 
