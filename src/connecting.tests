@@ -125,3 +125,12 @@ test "a client that has only sent options may think for half an hour, and holds 
     expect receive("ann") == "The server is shutting down. Goodbye."
   })
 }
+
+test "a client that never begins a line is closed after half an hour" {
+  with_server(() => {
+    connect("ann")
+    expect send_in_pieces("ann", telnet_options[..each(0, 4, 21)], 21) == ""
+    wait(31m)
+    expect receive("ann") == "You've been quiet for too long. Goodbye."
+  })
+}
