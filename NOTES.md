@@ -54,7 +54,7 @@ None.
 - In data from before there were best contest totals, the contest that `results` showed counts, and so does an earlier one if the player's entry in it was still saved.
 - If a player has a guess in a contest that's due to close, `best` for that player waits for the closing to be saved, but for a second at most. If the disk fails or hangs, it then answers without that contest.
 - A verdict is sent before its round is saved, and the round is saved even if the player has left. The line about the save follows, so while the disk hangs, that line and the connection's later commands wait, for as long as it takes.
-- The server takes as many connections as fit in half of its memory, at 160 KB each, and in three quarters of its file descriptors. A newcomer is then told that it's full, unless there's a connection to drop that has sent nothing.
+- The server takes as many connections as fit in half of its memory, at 160 KB each, and in three quarters of its file descriptors. A newcomer is then told that it's full, unless there's a connection to drop that has sent nothing. A blank line, a byte order mark or an option request counts as something.
 - A connection is closed after 30 minutes of silence, a minute of not reading a reply that's held up, or a line of over 1,024 bytes. An unknown command never closes it, even as its first line. Blank lines are ignored. So is a last line with no line ending, since it may be a guess that was cut short.
 - Before its first line, a connection may send UTF-8 byte order marks and telnet's three-byte option requests (255, one of 251 to 254, and the option), in any order. They're ignored and never answered, and don't count toward the line's length. Later on, they're part of a line.
 - A connection that begins as a web browser's does, with HTTP, TLS or STUN, is closed, and none of its lines runs.

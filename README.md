@@ -85,6 +85,9 @@ These gaps apply throughout:
 - Apart from the goodbye when it's cut off, a connection is sent nothing but fixed words, and the replies that were made for its commands, its guesses and its mistakes. The replies to `best` and `top` come from what's saved alone, and not from the open round.
 - These proofs say nothing of how long a reply takes, or of a panic's message, which is logged.
 
+**The connection**
+- The game itself only hangs up when you type `quit`. The library's listener can still end a connection, as it does after silence, an overlong line or a browser's request, and that's only tested.
+
 **The puzzle**
 - Each round is about a satellite that was drawn for it, and neither that nor the cutoff is drawn a second time. The code that picks the period, inclination and latitude stays within the ranges in NOTES.md, and the cutoff is a whole minute on one of days 8 to 365. That the draws vary is only tested.
 - Every round has ten sightings, strictly increasing and all before the cutoff, and its answer is never before the cutoff.
@@ -121,7 +124,8 @@ Each player who reaches a new total is given a turn, and equal totals are listed
 
 **The contest**
 - Each puzzle is saved with its own answer, and `contest` replies with the saved puzzle, whoever asks. Its answer makes no difference to that reply.
-- Your guess is entered under your login, for a satellite that your connection was sent. That no other guess is added along with it, for you or for anyone else, is only tested.
+- Your guess is entered under your login, and only for the satellite that `contest` last told your connection about. That no other guess is added along with it, for you or for anyone else, is only tested.
+- A guess is only entered if it's within the 24 hours from the cutoff that you were shown. It's refused as one that can't be right exactly when it's outside them, whatever the answer is, and the satellite then stays open.
 - A guess is only taken before its contest's closing time, and only if you haven't guessed that satellite. The code that decides this goes by nothing else, and so not by the answer. That it's given the right time, so that a guess in good time isn't called late, is only tested.
 - You're only told that a guess is in once the store has saved it.
 - No saved change alters a guess, or removes one before a later contest has results.
@@ -144,7 +148,7 @@ The compiler also enforces that:
 - Playing logs nothing, apart from the listener's notices and whatever is logged while a round, a registration, a guess or a contest's closing is being saved.
 
 ## What's checked as it runs
-That a satellite rises often enough for a round. A failure would end just that connection, and the proofs are about the rounds that do get made. It's also tested at the ends of the ranges.
+That a satellite rises often enough for a round, and next rises within 24 hours of the cutoff. From that it's proved that each contest is drawn with answers that it wouldn't refuse. A failure would stop that round or contest from being made, and the proofs are about the ones that do get made. It's also tested, over the ranges and at their ends.
 
 The store also checks each change before it's saved, against most of the proved rules about what no saved change may do.
 
@@ -153,10 +157,11 @@ The store also checks each change before it's saved, against most of the proved 
 - That each element is drawn anew, evenly over its whole range and apart from the others, and that cutoffs are spread over the year.
 - That each command gets its reply, by comparing two connections with a plain model of the game. The built server's replies also have to match fixed patterns.
 - Reading commands, writing times, the score's exact formula, the goodbye messages, and listing the best rounds.
+- That a byte order mark and telnet's option requests are ignored at the start of a connection, however they're split, that a first line gets the same reply as a later one, and that none of a web browser's lines runs.
 - That `top` has the right order, places and row of your own, against a plain model, with restarts and a clock that's set back. It also has to stay quick with a full table.
 - That `contest`, guesses, `results` and the best contest totals agree with a plain model, with two connections, restarts, a changed schedule and a clock that jumps either way. `results` also has to stay quick with 100,000 entrants. slow/full_contest.py, which the gate doesn't run, holds three such contests on the built server, and times `best` and each closing.
 - That keys are 16 random letters and digits, and never reach the log or the disk.
-- That data from before turns were numbered opens in its old order and keeps it, that data from before there were contests opens, and that the results in data from before there were best contest totals count toward them.
+- That data from before turns were numbered opens in its old order and keeps it, that data from before there were contests opens, that the results in data from before there were best contest totals count toward them, and that a guess outside the 24 hours that an earlier build saved stays and is scored.
 - The limits on names, from several addresses, with rounds that end at once, with registrations, and with a disk that fails.
 - That a verdict arrives while the disk hangs, and so does the reply to `best`.
 - That clients who never read their replies can't use up the server's memory.
