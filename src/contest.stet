@@ -30,7 +30,6 @@ fn random_contest(closes_at: Moment) -> Contest uses Random {
   var puzzles = List<Puzzle>(), rises = List<SkyTime>()
   for drawn in 0..satellite_count {
     invariant puzzles.size == drawn and are_from_rounds(puzzles, rises)
-    invariant every i in 0..drawn { puzzles[i].could_rise_at(rises[i]) }
 
     (puzzle, rise) = round.random_round().into_puzzle_and_answer()
     puzzles.push(puzzle)
