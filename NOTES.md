@@ -7,24 +7,17 @@ None.
 1. Nobody is ever shown a satellite's period, phase or inclination, or the observer's latitude, in a reply or in the log, and they're never saved.
 2. My error is how far I was from the true rise, in whole minutes with a half rounded up, whether I was early or late.
 3. A worse guess never scores more, and no score is negative.
-4. The sightings are in strictly increasing order, and all come before the cutoff.
-5. The puzzle is honest: the sightings are the satellite's last rises, with none left out, and I'm scored against its very next one.
-6. I get one guess at a round, and nobody sees the answer while it can still be guessed.
-7. Once I'm told that a round is among my best, only a better round of mine can push it out.
-8. My place is one more than the number of players with a higher total.
-9. A round under my name never moves me down the leaders' table, whoever plays it.
-10. A round changes nobody's best rounds or total but those of the name that it was played under.
-11. Until a contest closes, only its puzzles give any hint of its answers.
-12. Only someone with my key can guess for me in a contest, once for each satellite. A guess that I'm told is in is counted, even after a crash.
-13. Everyone in a contest gets the same puzzles, and is scored against the same rises.
-14. A contest keeps its puzzles, guesses and closing time through a restart. Once closed it never reopens, even if the clock is set back.
-15. My key is never logged, or saved in a form that would let someone log in.
-16. Registering and contests don't change the best rounds or `top`. All that contests add to `best` is the line with the best contest total.
-17. My best contest total is one that I really scored, in the contest that it names.
-18. It never falls, and only a higher total of mine replaces it.
-19. A contest guess is only entered if it's within the 24 hours from its cutoff, and the true rise is never refused.
-20. Whether a guess is refused as outside those 24 hours tells me nothing that the puzzle didn't.
-21. A contest guess is only entered for the satellite that `contest` last told me about.
+4. The puzzle is honest. The sightings are the satellite's last rises before the cutoff, in strictly increasing order and with none left out, and I'm scored against its very next one.
+5. I get one guess at a round, and nobody sees the answer while it can still be guessed.
+6. My best rounds and my total only change when a round is played under my name. Once I'm told that a round is among my best, only a better round can push it out.
+7. My place is one more than the number of players with a higher total. A round under my name never moves me down the leaders' table, whoever plays it.
+8. My key is never logged, or saved in a form that would let someone log in.
+9. Everyone in a contest gets the same puzzles, and is scored against the same rises.
+10. Until a contest closes, only its puzzles give any hint of its answers. Even the refusal of a guess tells me nothing that the puzzle didn't.
+11. Only someone with my key can guess for me in a contest, once for each satellite, and only for the one that `contest` last told them about.
+12. A contest guess is only entered if it's within the 24 hours from its cutoff, and the true rise is never refused.
+13. A contest keeps its puzzles, its closing time and each guess that was said to be in, even through a crash. Once closed it never reopens, even if the clock is set back.
+14. My best contest total is one that I really scored, in the contest that it names. It never falls, and only a higher total of mine replaces it.
 
 ## Other rules
 - An orbit is a circle around a planet with the Earth's size, mass and spin. Its period is 95 to 180 minutes, and its inclination 25° to 100°. The observer's latitude, north or south, is at most the inclination, and at most 65°.
