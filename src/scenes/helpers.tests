@@ -5,13 +5,13 @@ import server/saved_state
 import server/scenarios {
   checkpoint, close, main_host, move_clock, start, write_bytes, write_bytes_until,
 }
-import ./clock { SkyTime }
-import ./key { Key }
-import ./main
-import ./player { Name }
-import ./replies
-import ./satellite_number { SatelliteNumber }
-import ./state { database }
+import ../clock { SkyTime }
+import ../key { Key }
+import ../main
+import ../player { Name }
+import ../replies
+import ../satellite_number { SatelliteNumber }
+import ../state { database }
 
 pub fn with_server(scenario: fn()) {
   scenarios.run(main.main, settings: ["--listen", "127.0.0.1:8090"], scenario)

@@ -1,12 +1,12 @@
 // Compares the real main's contests with a plain model, which keeps every guess in a list.
 import time
 import server/scenarios { checkpoint, close, kill, move_clock, wait }
-import ./client {
+import ./helpers {
   can_log_in, connect, numbers_before, register, send, standings_in, start_with_contest_minutes,
   times_in, with_server,
 }
-import ./clock { SkyTime }
-import ./replies
+import ../clock { SkyTime }
+import ../replies
 
 with scenarios
 

@@ -1,13 +1,13 @@
 // One long story on the real main, in which each part goes on from the one before.
 import server/scenarios { close, kill, send_sigterm, start, wait, write_file }
-import ./client {
+import ./helpers {
   can_log_in, connect, fill_table_with_ties, log_in_again, register, save_as_an_earlier_build, send,
   set_clock, standings_in, start_with_contest_minutes, times_in, top_rows, with_server,
 }
-import ./clock { SkyTime }
-import ./main
-import ./replies
-import ./round
+import ../clock { SkyTime }
+import ../main
+import ../replies
+import ../round
 
 with scenarios
 
@@ -352,7 +352,7 @@ test "contests are held and best totals kept, through a crash, a new schedule an
 
 // The last build without best totals saved these files, just after the contest of 2027-03-02 00:00
 // had closed. The next is open until the following midnight.
-const older_data = embed "../test/before-best-totals/"
+const older_data = embed "../../test/before-best-totals/"
 const older_key_of_ann = "wey4t2pt3uzlkfo0"
 
 fn expect_older_totals() {
@@ -380,7 +380,7 @@ test "in data from before there were best totals, the results count, and outlast
 
 // The last build that took a contest guess on any day saved these files, while the contest of
 // 2027-03-02 00:00 was open. Eve had guessed day 9999 00:00 for satellite 1.
-const data_with_a_slip = embed "../test/before-guess-limits/"
+const data_with_a_slip = embed "../../test/before-guess-limits/"
 const older_key_of_eve = "wey4t2pt3uzlkfo0"
 
 test "in data from before guesses had to be within a day, one that isn't stays, and is scored" {

@@ -3,13 +3,13 @@ import tasks
 import server/scenarios {
   checkpoint, kill, power_loss, run_command, set_disk_fault, start, wait, write_file,
 }
-import ./client {
+import ./helpers {
   best_errors, can_log_in, connect, log_in_again, receive, register, save_as_an_earlier_build, send,
   set_clock, start_with_contest_minutes, times_in, top_rows, with_server,
 }
-import ./clock
-import ./main
-import ./replies
+import ../clock
+import ../main
+import ../replies
 
 with scenarios
 
@@ -409,7 +409,7 @@ test "whatever fails as a contest closes, a best total that was shown stays" {
 }
 
 // The last build without contests saved these files. Bo, Ann and Cy had each played a round.
-const older_data = embed "../test/before-contests/"
+const older_data = embed "../../test/before-contests/"
 
 test "data from before there were contests opens, and its players can register and enter" {
   scenarios.run(main.main, autostart: false, settings: ["--listen", "127.0.0.1:8090"], () => {

@@ -4,12 +4,13 @@ import server/scenarios {
   checkpoint, close, move_clock, power_loss, send_sigterm, set_disk_fault, start, wait, write_bytes,
   write_bytes_until, write_file,
 }
-import ./client {
+import ./helpers {
   best_errors, connect, expect_top_before_and_after_a_restart, fill_table_with_ties, numbers_before,
   play_off_by, receive, restart_and_reconnect, send, times_in, top_rows, top_rows_for, with_server,
 }
-import ./clock { SkyTime }
-import ./replies
+import ../clock { SkyTime }
+import ../main
+import ../replies
 
 with scenarios
 
@@ -161,10 +162,10 @@ test "ties keep their order as the table fills, and a round only counts for its 
 
 // A build that didn't number arrivals saved these files. Ann and then Bo had been spot on, and then
 // Ann had scored 0, so it listed Bo first.
-const older_data = embed "../test/before-arrivals/"
+const older_data = embed "../../test/before-arrivals/"
 
 test "data from before arrivals were numbered opens in its old order, and keeps it" {
-  scenarios.run(main, autostart: false, settings: ["--listen", "127.0.0.1:8090"], () => {
+  scenarios.run(main.main, autostart: false, settings: ["--listen", "127.0.0.1:8090"], () => {
     for (name, bytes) in older_data { write_file("data/{name}", bytes) }
     start([])
     connect("client")

@@ -1,6 +1,6 @@
 // These tests are about the first bytes that a client sends to the real main.
 import server/scenarios { checkpoint, send_sigterm, wait, write_bytes }
-import ./client { connect, receive, register, send, times_in, with_server }
+import ./helpers { connect, receive, register, send, times_in, with_server }
 
 with scenarios
 
