@@ -70,7 +70,7 @@ test "whatever unseen bytes come first, and however it's split, a first line is 
 
   with_server(() => {
     connect("regular")
-    _ = send("regular", "help")
+    _ = send("regular", "help")  // Every line that it sends from here on is a later one.
     for index, line in first_lines {
       lines = concat([line, "\nbest cy\n"])
       expected = send_in_pieces("regular", lines, lines.size) else panic("it was cut off")

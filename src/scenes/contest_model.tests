@@ -1,12 +1,12 @@
 // Compares the real main's contests with a plain model, which keeps every guess in a list.
 import time
 import server/scenarios { checkpoint, close, kill, move_clock, wait }
-import ./helpers {
-  can_log_in, connect, numbers_before, register, send, standings_in, start_with_contest_minutes,
-  times_in, with_server,
-}
 import ../clock { SkyTime }
 import ../replies
+import ./helpers {
+  can_log_in, connect, cutoff_in, numbers_before, register, send, standings_in,
+  start_with_contest_minutes, times_in, with_server,
+}
 
 with scenarios
 
@@ -45,7 +45,7 @@ type Model {
   minutes: Int = 1_440,
   visits: List<Visit> = [Visit { entrant: 0 }, Visit { entrant: 0 }],
   guesses: List<SavedGuess> = [],
-  puzzles: Map<(Int, Number), List<SkyTime>> = Map(),
+  puzzles: Map<(Int, Number), Text> = Map(),
   shown_rises: Map<Int, List<SkyTime>> = Map(),  // by closing time, earliest first
 }
 
@@ -81,9 +81,8 @@ fn Model.open(edit self, seat: Seat, picked: Number?) {
   }
 
   expect reply.starts_with("Contest satellite {number} of 5. Entries close at {utc(@closes_at)}.")
-  times = times_in(reply)
-  expect @puzzles.get_or_insert((@closes_at, number), times) == times
-  @visits[Int(seat)].opened = Opened { closes_at: @closes_at, number, cutoff: times[10] }
+  expect @puzzles.get_or_insert((@closes_at, number), reply) == reply
+  @visits[Int(seat)].opened = Opened { closes_at: @closes_at, number, cutoff: cutoff_in(reply) }
 }
 
 fn Model.guess(edit self, seat: Seat, aim: Aim, has_day: Bool) {
@@ -155,7 +154,7 @@ fn Model.check_results(edit self, seat: Seat) {
   guesses = @guesses.filter(it => it.closes_at == closed_at)
   var totals = List<(Entrant, Int)>()  // in the order of their last guesses
   for guess in guesses {
-    cutoff = (@puzzles.get((closed_at, guess.number)) else panic("it was opened"))[10]
+    cutoff = cutoff_in(@puzzles.get((closed_at, guess.number)) else panic("it was shown"))
     expect cutoff <= rises[guess.number - 1] < cutoff + 86_400
 
     own = guesses.filter(it => it.entrant == guess.entrant)

@@ -1,15 +1,14 @@
 // These tests enter contests on the real main.
 import tasks
-import server/scenarios {
-  checkpoint, kill, power_loss, run_command, set_disk_fault, start, wait, write_file,
-}
-import ./helpers {
-  best_errors, can_log_in, connect, log_in_again, receive, register, save_as_an_earlier_build, send,
-  set_clock, start_with_contest_minutes, times_in, top_rows, with_server,
-}
+import server/scenarios { checkpoint, kill, power_loss, run_command, set_disk_fault, start, wait }
 import ../clock
 import ../main
 import ../replies
+import ./helpers {
+  best_errors, can_log_in, connect, cutoff_in, log_in_again, receive, register,
+  save_as_an_earlier_build, send, set_clock, start_with_contest_minutes, times_in, top_rows,
+  with_old_data, with_server,
+}
 
 with scenarios
 
@@ -105,7 +104,7 @@ fn is_in(reply: Str) -> Bool { reply.starts_with("Your guess for satellite ") }
 
 // Opens a satellite, and returns the time that's this many hours after its cutoff.
 fn open_and_aim(connection: Str, line: Str, hours: Int) -> Text {
-  clock.show(times_in(send(connection, line))[10] + 3_600 * hours)
+  clock.show(cutoff_in(send(connection, line)) + 3_600 * hours)
 }
 
 // Returns the saved guess for a satellite, and otherwise opens it.
@@ -117,7 +116,7 @@ fn saved_guess(connection: Str, number: Int) -> Text? {
 test "'contest' opens the first satellite that hasn't been guessed, until all five are in" {
   with_server(() => {
     for name in ["ann", "bo"] { _ = register(name) }
-    cutoff = times_in(send("ann", "contest 2"))[10]
+    cutoff = cutoff_in(send("ann", "contest 2"))
     expect send("ann", "12:99").starts_with("Write a time as")
     expect send("ann", clock.show(cutoff + 600).last_bytes(8))
       == "Your guess for satellite 2 is in: {clock.show(cutoff + 600)}. "
@@ -126,7 +125,7 @@ test "'contest' opens the first satellite that hasn't been guessed, until all fi
 
     guesses = [1, 3, 4, 5].map(number => {
       puzzle = send("ann", "contest")
-      guess = clock.show(times_in(puzzle)[10] + 3_600 * number)
+      guess = clock.show(cutoff_in(puzzle) + 3_600 * number)
       expect puzzle.starts_with("Contest satellite {number} of 5.") and is_in(send("ann", guess))
       guess
     })
@@ -412,8 +411,7 @@ test "whatever fails as a contest closes, a best total that was shown stays" {
 const older_data = embed "../../test/before-contests/"
 
 test "data from before there were contests opens, and its players can register and enter" {
-  scenarios.run(main.main, autostart: false, settings: ["--listen", "127.0.0.1:8090"], () => {
-    for (name, bytes) in older_data { write_file("data/{name}", bytes) }
+  with_old_data(older_data, () => {
     start([])
     key = register("ann")
     guess = open_and_aim("ann", "contest", 1)

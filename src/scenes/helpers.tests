@@ -3,7 +3,7 @@ import time
 import server/rules
 import server/saved_state
 import server/scenarios {
-  checkpoint, close, main_host, move_clock, start, write_bytes, write_bytes_until,
+  checkpoint, close, main_host, move_clock, start, write_bytes, write_bytes_until, write_file,
 }
 import ../clock { SkyTime }
 import ../key { Key }
@@ -13,8 +13,18 @@ import ../replies
 import ../satellite_number { SatelliteNumber }
 import ../state { database }
 
-pub fn with_server(scenario: fn()) {
-  scenarios.run(main.main, settings: ["--listen", "127.0.0.1:8090"], scenario)
+const address = "127.0.0.1:8090"
+
+pub fn with_server(scene: fn()) {
+  scenarios.run(main.main, settings: ["--listen", address], scene)
+}
+
+// The scene has to start the server, which then finds these files in its data folder.
+pub fn with_old_data(files: [(Str, [u8])], scene: fn()) {
+  scenarios.run(main.main, autostart: false, settings: ["--listen", address], () => {
+    for (name, bytes) in files { write_file("data/{name}", bytes) }
+    scene()
+  })
 }
 
 // Returns what arrives on the named connection within a second, without the last line ending.
@@ -48,6 +58,10 @@ pub fn times_in(reply: Str) -> List<SkyTime> {
   times
 }
 
+pub fn cutoff_in(puzzle: Str) -> SkyTime {
+  times_in(puzzle.cut_text("The cutoff is ").1 else panic("a puzzle has a cutoff"))[0]
+}
+
 // Returns the number that comes before each `word` in a reply.
 pub fn numbers_before(word: Str, reply: Str) -> List<Int> {
   words = reply.words().list()
@@ -65,10 +79,15 @@ pub fn best_errors(connection: Str, name: Str) -> List<Int> {
   numbers_before("min", send(connection, "best {name}"))
 }
 
+// Fixes the five draws of the next round: its cutoff and its satellite's four elements.
+pub fn fix_draws(seed: Int) {
+  for _ in 0..5 { Random.below.answer_next(seed) }
+}
+
 // Plays a round with a guess that's this many minutes late, and returns the verdict. The round's
-// five draws are fixed, so that its answer is known.
+// draws are fixed, so that its answer is known.
 pub fn play_off_by(connection: Str, name: Str, minutes: Size) -> Text {
-  for _ in 0..5 { Random.below.answer_next(0) }
+  fix_draws(0)
   _ = send(connection, "play {name}")
   rise = times_in("day 8 11:44:07")[0]
   verdict = send(connection, clock.show(rise + 60 * minutes))
@@ -123,7 +142,7 @@ pub fn set_clock(day_and_time: Str) {
 }
 
 pub fn start_with_contest_minutes(minutes: Int) {
-  start(["--listen", "127.0.0.1:8090", "--contest-minutes", "{minutes}"])
+  start(["--listen", address, "--contest-minutes", "{minutes}"])
 }
 
 // Logs in on a new connection that has the same name, in place of one that a restart has ended.

@@ -2,15 +2,14 @@
 import tasks
 import server/scenarios {
   checkpoint, close, move_clock, power_loss, send_sigterm, set_disk_fault, start, wait, write_bytes,
-  write_bytes_until, write_file,
-}
-import ./helpers {
-  best_errors, connect, expect_top_before_and_after_a_restart, fill_table_with_ties, numbers_before,
-  play_off_by, receive, restart_and_reconnect, send, times_in, top_rows, top_rows_for, with_server,
 }
 import ../clock { SkyTime }
-import ../main
 import ../replies
+import ./helpers {
+  best_errors, connect, cutoff_in, expect_top_before_and_after_a_restart, fill_table_with_ties,
+  numbers_before, play_off_by, receive, restart_and_reconnect, send, times_in, top_rows,
+  top_rows_for, with_old_data, with_server,
+}
 
 with scenarios
 
@@ -37,7 +36,7 @@ test "a round takes one guess, and a mistyped one doesn't count" {
     connect("ann")
     expect send("ann", "12:00") == replies.no_round
 
-    cutoff = times_in(send("ann", "play ann"))[10]
+    cutoff = cutoff_in(send("ann", "play ann"))
     expect send("ann", "12:99").starts_with("Write a time as")
 
     reply = send("ann", clock.show(cutoff - 3_600))
@@ -54,7 +53,7 @@ test "a guess is judged against the puzzle that was shown last, and saved under 
   with_server(() => {
     connect("client")
     for line in ["play ann", "play", "play ann"] { _ = send("client", line) }
-    cutoff = times_in(send("client", "play bo"))[10]
+    cutoff = cutoff_in(send("client", "play bo"))
 
     verdict = send("client", clock.show(cutoff - 3_600))
     expect cutoff <= times_in(verdict)[0] < cutoff + 86_400
@@ -67,7 +66,7 @@ test "a guess without a day is the first such time from the cutoff on" {
   with_server(() => {
     connect("ann")
     for delay in [0, 60, 43_200, 86_399] {
-      meant = times_in(send("ann", "play ann"))[10] + delay
+      meant = cutoff_in(send("ann", "play ann")) + delay
       time_of_day = clock.show(meant).last_bytes(8)
       expect times_in(send("ann", time_of_day))[1] == meant
     }
@@ -85,7 +84,7 @@ test "one connection can't guess at another's round" {
 
 // Plays a round with a guess that's days late, and returns the verdict.
 fn play_late(connection: Str, name: Str, days_late: Int) -> Text {
-  cutoff = times_in(send(connection, "play {name}"))[10]
+  cutoff = cutoff_in(send(connection, "play {name}"))
   send(connection, clock.show(cutoff + days_late * 86_400))
 }
 
@@ -165,8 +164,7 @@ test "ties keep their order as the table fills, and a round only counts for its 
 const older_data = embed "../../test/before-arrivals/"
 
 test "data from before arrivals were numbered opens in its old order, and keeps it" {
-  scenarios.run(main.main, autostart: false, settings: ["--listen", "127.0.0.1:8090"], () => {
-    for (name, bytes) in older_data { write_file("data/{name}", bytes) }
+  with_old_data(older_data, () => {
     start([])
     connect("client")
     expect best_errors("client", "ann") == [0, 13_878_087] and best_errors("client", "bo") == [0]
@@ -275,10 +273,7 @@ test "two connections agree with a plain model, whatever order they act in" (act
   set_time_limit(120s)
   with_server(() => {
     var visits = [Visit {}, Visit {}], errors = [List<Int>(), List<Int>()]
-    for seat in Seat.all {
-      connect(seat.name)
-      _ = send(seat.name, "help")
-    }
+    for seat in Seat.all { connect(seat.name) }
 
     // Each run ends with a guess from both, so that no open round goes unchecked.
     last_guesses: List<(Seat, Action)> = [(:left, :guess(0)), (:right, :guess(0))]
@@ -289,7 +284,7 @@ test "two connections agree with a plain model, whatever order they act in" (act
           visit.watcher = named else visit.watcher
           reply = send(seat.name, "play {named?.name else ""}")
           expect (reply == replies.no_name) == (visit.watcher is none)
-          visit.cutoff = times_in(reply).get(10)
+          visit.cutoff = visit.watcher.map(_ => cutoff_in(reply))
         }
         :guess(minutes) => match (visit.watcher, visit.cutoff.take()) {
           (some(watcher), some(cutoff)) => {
@@ -306,7 +301,6 @@ test "two connections agree with a plain model, whatever order they act in" (act
         :reconnect => {
           close(seat.name)
           connect(seat.name)
-          _ = send(seat.name, "help")
           visit = Visit {}
         }
       }
@@ -456,7 +450,7 @@ test "however the disk behaves, a guess is judged in seconds, and the news of it
     rounds = [("first", "ann", 6), ("second", "bo", 4), ("third", "ann", 2)]
     verdicts = rounds.map(((connection, name, days_late)) => {
       connect(connection)
-      cutoff = times_in(send(connection, "play {name}"))[10]
+      cutoff = cutoff_in(send(connection, "play {name}"))
 
       // The blank line stands for input that's typed ahead, which makes the listener hold replies.
       send(connection, "{clock.show(cutoff + days_late * 86_400)}\n")
@@ -496,7 +490,7 @@ test "whatever fails, what a player is told about saving is true" {
   with_server(() => {
     connect("ann")
     first = numbers_before("minutes", play_late("ann", "ann", 4))
-    cutoff = times_in(send("ann", "play"))[10]
+    cutoff = cutoff_in(send("ann", "play"))
     verdict = simulate(() => send("ann", clock.show(cutoff + 2 * 86_400)))
 
     connect("reader")
@@ -538,7 +532,6 @@ test "a visitor can ask for help, look up a player and leave" {
 test "a typo is forgiven" {
   with_server(() => {
     connect("ann")
-    _ = send("ann", "help")
     expect send("ann", "hlep") == "That isn't a command. Type 'help' for the list."
     expect send("ann", "best bo") == "bo has no rounds yet."
   })
@@ -568,9 +561,11 @@ test "a last line with no line ending isn't a guess" {
 test "a player may think for half an hour" {
   with_server(() => {
     connect("ann")
-    _ = send("ann", "help")
-    wait(29m)
-    expect send("ann", "best bo") == "bo has no rounds yet."
+    for _ in 0..2 {
+      wait(29m)
+      expect send("ann", "best bo") == "bo has no rounds yet."
+    }
+
     wait(31m)
     expect receive("ann") == "You've been quiet for too long. Goodbye."
   })

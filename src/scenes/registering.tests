@@ -3,8 +3,8 @@ import tasks
 import server/scenarios {
   checkpoint, count_writes_containing, power_loss, set_disk_fault, start, wait,
 }
-import ./helpers { can_log_in, connect, key_in, play_off_by, register, send, top_rows, with_server }
 import ../replies
+import ./helpers { can_log_in, connect, key_in, play_off_by, register, send, top_rows, with_server }
 
 with scenarios
 

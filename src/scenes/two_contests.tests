@@ -1,20 +1,15 @@
 // One long story on the real main, in which each part goes on from the one before.
-import server/scenarios { close, kill, send_sigterm, start, wait, write_file }
-import ./helpers {
-  can_log_in, connect, fill_table_with_ties, log_in_again, register, save_as_an_earlier_build, send,
-  set_clock, standings_in, start_with_contest_minutes, times_in, top_rows, with_server,
-}
+import server/scenarios { close, kill, send_sigterm, start }
 import ../clock { SkyTime }
-import ../main
 import ../replies
 import ../round
+import ./helpers {
+  can_log_in, connect, cutoff_in, fill_table_with_ties, fix_draws, log_in_again, register,
+  save_as_an_earlier_build, send, set_clock, standings_in, start_with_contest_minutes, times_in,
+  with_old_data, with_server,
+}
 
 with scenarios
-
-// Fixes the five draws of the next round.
-fn fix_draws(seed: Int) {
-  for _ in 0..5 { Random.below.answer_next(seed) }
-}
 
 // Fixes the next contest's satellites, and returns the rises that `play` would give for them.
 fn fix_next_contest(first_seed: Int) -> List<SkyTime> {
@@ -288,7 +283,7 @@ fn Story.look_back_at_a_guess(self) {
     + "Type 'contest' for a contest satellite, or 'play' for a round."
   set_clock("02 13:10:00")
   log_in_again("ann", @key("ann"))
-  saved = times_in(send("ann", "contest 4"))[10]
+  saved = cutoff_in(send("ann", "contest 4"))
   guess("ann", 4, saved)
 
   _ = send("ann", "contest 1")
@@ -363,8 +358,7 @@ fn expect_older_totals() {
 }
 
 test "in data from before there were best totals, the results count, and outlast later contests" {
-  scenarios.run(main.main, autostart: false, () => {
-    for (name, bytes) in older_data { write_file("data/{name}", bytes) }
+  with_old_data(older_data, () => {
     set_clock("03 00:10:00")
     var rises = fix_next_contest(1)
     start_with_contest_minutes(60)
@@ -384,8 +378,7 @@ const data_with_a_slip = embed "../../test/before-guess-limits/"
 const older_key_of_eve = "wey4t2pt3uzlkfo0"
 
 test "in data from before guesses had to be within a day, one that isn't stays, and is scored" {
-  scenarios.run(main.main, autostart: false, () => {
-    for (name, bytes) in data_with_a_slip { write_file("data/{name}", bytes) }
+  with_old_data(data_with_a_slip, () => {
     rises = fix_next_contest(1)  // That contest had these draws too.
     start_with_contest_minutes(60)
     connect("eve")
