@@ -1,5 +1,5 @@
-// These tests are about the first bytes that a client sends to the real main.
-import server/scenarios { checkpoint, send_sigterm, wait, write_bytes }
+// A connection from start to end: what a client may send first, mistakes, limits and goodbyes.
+import server/scenarios { checkpoint, close, send_sigterm, wait, write_bytes }
 import ./helpers { connect, receive, register, send, times_in, with_server }
 
 with scenarios
@@ -132,5 +132,70 @@ test "a client that never begins a line is closed after half an hour" {
     expect send_in_pieces("ann", telnet_options[..each(0, 4, 21)], 21) == ""
     wait(31m)
     expect receive("ann") == "You've been quiet for too long. Goodbye."
+  })
+}
+
+test "a typo is forgiven" {
+  with_server(() => {
+    connect("ann")
+    expect send("ann", "hlep") == not_a_command
+    expect send("ann", "best bo") == "bo has no rounds yet."
+  })
+}
+
+test "a visitor can ask for help, look up a player and leave" {
+  with_server(() => {
+    connect("ann")
+    expect send("ann", "help").contains("best rounds and best contest total")
+    expect send("ann", "  BEST  Bo ") == "bo has no rounds yet."
+    expect send("ann", "best b\u{1b}[2J").starts_with("A name is one word")
+
+    reply = write_bytes("ann", "quit\n", 1s)
+    expect reply.bytes() == "Clear skies!\n" and reply.is_closed()
+  })
+}
+
+test "a line of 1,024 bytes is read, and a longer one ends the connection" {
+  with_server(() => {
+    connect("ann")
+    expect send("ann", "best bo".pad_end(1_024)) == "bo has no rounds yet."
+    expect send("ann", "best bo".pad_end(1_025)) == "That line is too long. Goodbye."
+  })
+}
+
+test "a last line with no line ending isn't a guess" {
+  with_server(() => {
+    connect("zed")
+    _ = send("zed", "play zed")
+    expect write_bytes("zed", "12:00", 1s).bytes().is_empty()
+    close("zed")
+    wait(10s)
+
+    connect("reader")
+    expect send("reader", "best zed") == "zed has no rounds yet."
+  })
+}
+
+test "a player may think for half an hour" {
+  with_server(() => {
+    connect("ann")
+    for _ in 0..2 {
+      wait(29m)
+      expect send("ann", "best bo") == "bo has no rounds yet."
+    }
+
+    wait(31m)
+    expect receive("ann") == "You've been quiet for too long. Goodbye."
+  })
+}
+
+test "a shutdown doesn't wait for an idle player" {
+  with_server(() => {
+    connect("ann")
+    since = checkpoint()
+    send_sigterm()
+    expect since.exit_codes() == [0]
+    expect checkpoint().at - since.at < 1_000
+    expect receive("ann") == "The server is shutting down. Goodbye."
   })
 }

@@ -210,3 +210,9 @@ pub fn fill_table_with_ties() {
 pub fn standings_in(results: Str) -> List<Text> {
   results.cut_text("\nYour guesses:").0.lines()[7..].map(line => line.words().list().join(" "))
 }
+
+// Plays a round with a guess that's days late, and returns the verdict.
+pub fn play_late(connection: Str, name: Str, days_late: Int) -> Text {
+  cutoff = cutoff_in(send(connection, "play {name}"))
+  send(connection, clock.show(cutoff + days_late * 86_400))
+}

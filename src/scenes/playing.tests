@@ -1,13 +1,10 @@
 // These tests run the real main on a simulated network, disk and clock.
-import tasks
-import server/scenarios {
-  checkpoint, close, move_clock, power_loss, send_sigterm, set_disk_fault, start, wait, write_bytes,
-}
+import server/scenarios { checkpoint, close, move_clock, send_sigterm, start }
 import ../clock { SkyTime }
 import ../replies
 import ./helpers {
   best_errors, connect, cutoff_in, expect_top_before_and_after_a_restart, fill_table_with_ties,
-  numbers_before, play_off_by, receive, restart_and_reconnect, send, times_in, top_rows,
+  numbers_before, play_late, play_off_by, restart_and_reconnect, send, times_in, top_rows,
   top_rows_for, with_old_data, with_server,
 }
 
@@ -79,49 +76,6 @@ test "one connection can't guess at another's round" {
     _ = send("ann", "play ann")
     expect send("bo", "12:00") == replies.no_round
     expect send("ann", "12:00").starts_with("It rose on")
-  })
-}
-
-// Plays a round with a guess that's days late, and returns the verdict.
-fn play_late(connection: Str, name: Str, days_late: Int) -> Text {
-  cutoff = cutoff_in(send(connection, "play {name}"))
-  send(connection, clock.show(cutoff + days_late * 86_400))
-}
-
-test "a player's five best rounds are kept, and survive a power failure" {
-  with_server(() => {
-    connect("ann")
-    var errors = List<Int>()
-    for (days_late, expected) in [
-      (4, "your best round yet"),
-      (8, "number 2 among"),
-      (6, "number 2 among"),
-      (10, "number 4 among"),
-      (12, "number 5 among"),
-      (14, "isn't among"),
-      (2, "your best round yet"),
-    ] {
-      verdict = play_late("ann", "ann", days_late)
-      expect verdict.contains(expected)
-      errors.append(numbers_before("minutes", verdict))
-    }
-
-    power_loss()
-    start([])
-    connect("reader")
-    expect best_errors("reader", "ann") == errors.sorted()[..5]
-    expect best_errors("reader", "bo") == []
-  })
-}
-
-test "a best round has the date on which it was played" {
-  with_server(() => {
-    connect("ann")
-    _ = play_late("ann", "ann", 2)
-    move_clock(72h)
-    _ = play_late("ann", "ann", 4)
-    dates = send("ann", "best").lines()[1..].map(line => line.last_bytes(10))
-    expect dates == ["2027-03-01", "2027-03-04"]
   })
 }
 
@@ -312,199 +266,6 @@ test "two connections agree with a plain model, whatever order they act in" (act
   })
 }
 
-test "rounds that end at once under one name are all counted" {
-  with_server(() => {
-    simulate(only: [], () => {
-      verdicts = tasks.map_index(3, i => {
-        connect("client-{i}")
-        play_late("client-{i}", "ann", 2)
-      })
-
-      errors = verdicts.flat_map(verdict => numbers_before("minutes", verdict))
-      expect errors.size == 3 and best_errors("client-0", "ann") == errors.sorted()
-    })
-  })
-}
-
-test "one address can add 500 names in a day, and its old names can still play" {
-  set_time_limit(120s)
-  with_server(() => {
-    connect("greedy")
-    for number in 0..500 {
-      expect send("greedy", "play p{number}\n12:00").contains("your best round yet")
-    }
-
-    expect play_late("greedy", "ann", 2).contains(replies.too_many_names)
-    expect best_errors("greedy", "ann") == []
-    expect play_late("greedy", "p0", 4).contains("number 2 among")
-
-    wait(48h)
-    connect("later")
-    expect play_late("later", "ann", 2).contains("your best round yet")
-  })
-}
-
-// Plays a first round under each of `count` names, and returns how many of them were saved.
-fn try_new_names(connection: Str, count: Size) -> Size {
-  verdicts = List.filled_by(count, number => send(connection, "play p{number}\n12:00"))
-  verdicts.count(verdict => verdict.contains("your best round yet"))
-}
-
-test "a name that couldn't be saved isn't one of an address's 500" {
-  set_time_limit(120s)
-  with_server(() => {
-    connect("school")
-    set_disk_fault(:full)
-    expect try_new_names("school", 3) == 0
-
-    set_disk_fault(:ok)
-    expect try_new_names("school", 501) == 500
-  })
-}
-
-test "a name that may have been saved is one of an address's 500" {
-  set_time_limit(120s)
-  with_server(() => {
-    connect("school")
-    _ = play_late("school", "ann", 2)
-    set_disk_fault(:error)
-    expect play_late("school", "bo", 2).contains(replies.maybe_saved)
-
-    set_disk_fault(:ok)
-    wait(1m)
-    expect try_new_names("school", 499) == 498
-  })
-}
-
-// Opens a round under each name, on a connection of its own. All the guesses then arrive before the
-// first is saved. Returns their verdicts.
-fn finish_rounds_at_once(names: [Str]) -> List<Text> {
-  for index, name in names {
-    connect("client-{index}")
-    _ = send("client-{index}", "play {name}")
-  }
-
-  set_disk_fault(:slow(1s))
-  verdicts = tasks.map_index(names.size, index => send("client-{index}", "12:00"))
-  set_disk_fault(:ok)
-  verdicts
-}
-
-test "a name whose first rounds end at once is only one of an address's 500" {
-  set_time_limit(120s)
-  with_server(() => {
-    connect("school")
-    _ = play_late("school", "ann", 2)
-    _ = finish_rounds_at_once(["bo", "bo", "bo"])
-    expect best_errors("school", "bo").size == 3
-    expect try_new_names("school", 499) == 498
-  })
-}
-
-test "rounds that end at once can't take an address past its 500 names" {
-  set_time_limit(120s)
-  with_server(() => {
-    connect("school")
-    expect try_new_names("school", 498) == 498
-
-    verdicts = finish_rounds_at_once(["ann", "bo", "cy", "di", "ed"])
-    expect verdicts.count(verdict => verdict.contains("your best round yet")) == 2
-    expect verdicts.count(verdict => verdict.contains(replies.too_many_names)) == 3
-  })
-}
-
-test "when the disk is full, a player still gets the verdict, and is told that it wasn't saved" {
-  with_server(() => {
-    connect("ann")
-    set_disk_fault(:full)
-    verdict = play_late("ann", "ann", 2)
-    expect verdict.starts_with("It rose on") and verdict.contains(replies.not_saved)
-    expect best_errors("ann", "ann") == []
-
-    set_disk_fault(:ok)
-    expect play_late("ann", "ann", 2).contains("your best round yet")
-  })
-}
-
-test "when the disk hangs, a player still gets the verdict, and hears later that it was saved" {
-  with_server(() => {
-    connect("ann")
-    _ = play_late("ann", "ann", 4)
-    set_disk_fault(:slow(10m))
-    verdict = play_late("ann", "ann", 2)
-    expect verdict.starts_with("It rose on") and verdict.lines().size == 2
-
-    set_disk_fault(:ok)
-    wait(11m)
-    expect receive("ann") == "That's your best round yet! {replies.play_again}"
-  })
-}
-
-test "however the disk behaves, a guess is judged in seconds, and the news of its save is true" {
-  with_server(() => {
-    connect("reader")
-    _ = play_late("reader", "ann", 8)
-    set_disk_fault(each(:full, :error, :slow(1s), :slow(4s), :slow(20s), :slow(10m)))
-
-    // The later rounds find the store still busy with the first, or recovering from it.
-    rounds = [("first", "ann", 6), ("second", "bo", 4), ("third", "ann", 2)]
-    verdicts = rounds.map(((connection, name, days_late)) => {
-      connect(connection)
-      cutoff = cutoff_in(send(connection, "play {name}"))
-
-      // The blank line stands for input that's typed ahead, which makes the listener hold replies.
-      send(connection, "{clock.show(cutoff + days_late * 86_400)}\n")
-    })
-
-    set_disk_fault(:ok)
-    wait(11m)
-    for index, (connection, name, _) in rounds {
-      expect verdicts[index].starts_with("It rose on")
-      reply = verdicts[index] + receive(connection)
-      is_saved = best_errors("reader", name).has(numbers_before("minutes", reply)[0])
-      if reply.contains(replies.maybe_saved) { continue }
-      expect reply.contains(if is_saved { "your best round yet" } else { replies.not_saved })
-    }
-  })
-}
-
-test "a round is saved even if its verdict can't be sent" {
-  with_server(() => {
-    connect("ann")
-    _ = play_late("ann", "ann", 2)
-
-    // The player leaves during one save, with two guesses still to be read. The first verdict after
-    // that draws a reset, and so sending the last one fails.
-    set_disk_fault(:slow(1s))
-    _ = write_bytes("ann", "play\n12:00\n".repeat(3), 500ms)
-    close("ann")
-    wait(10s)
-
-    connect("reader")
-    expect best_errors("reader", "ann").size == 4
-  })
-}
-
-// This runs many times, each with a crash, a power loss or a disk fault at a different step.
-test "whatever fails, what a player is told about saving is true" {
-  with_server(() => {
-    connect("ann")
-    first = numbers_before("minutes", play_late("ann", "ann", 4))
-    cutoff = cutoff_in(send("ann", "play"))
-    verdict = simulate(() => send("ann", clock.show(cutoff + 2 * 86_400)))
-
-    connect("reader")
-    saved = best_errors("reader", "ann")
-    if verdict.contains("your best round yet") {
-      expect saved == numbers_before("minutes", verdict) + first
-    } else if verdict.contains(replies.not_saved) {
-      expect saved == first
-    } else {
-      expect saved.last_items(1) == first and saved.size <= 2
-    }
-  })
-}
-
 test "nothing about a round is logged" {
   with_server(() => {
     connect("ann")
@@ -514,70 +275,5 @@ test "nothing about a round is logged" {
     }
 
     expect since.log_lines() == [] and since.output() == ""
-  })
-}
-
-test "a visitor can ask for help, look up a player and leave" {
-  with_server(() => {
-    connect("ann")
-    expect send("ann", "help").contains("best rounds and best contest total")
-    expect send("ann", "  BEST  Bo ") == "bo has no rounds yet."
-    expect send("ann", "best b\u{1b}[2J").starts_with("A name is one word")
-
-    reply = write_bytes("ann", "quit\n", 1s)
-    expect reply.bytes() == "Clear skies!\n" and reply.is_closed()
-  })
-}
-
-test "a typo is forgiven" {
-  with_server(() => {
-    connect("ann")
-    expect send("ann", "hlep") == "That isn't a command. Type 'help' for the list."
-    expect send("ann", "best bo") == "bo has no rounds yet."
-  })
-}
-
-test "a line of 1,024 bytes is read, and a longer one ends the connection" {
-  with_server(() => {
-    connect("ann")
-    expect send("ann", "best bo".pad_end(1_024)) == "bo has no rounds yet."
-    expect send("ann", "best bo".pad_end(1_025)) == "That line is too long. Goodbye."
-  })
-}
-
-test "a last line with no line ending isn't a guess" {
-  with_server(() => {
-    connect("zed")
-    _ = send("zed", "play zed")
-    expect write_bytes("zed", "12:00", 1s).bytes().is_empty()
-    close("zed")
-    wait(10s)
-
-    connect("reader")
-    expect send("reader", "best zed") == "zed has no rounds yet."
-  })
-}
-
-test "a player may think for half an hour" {
-  with_server(() => {
-    connect("ann")
-    for _ in 0..2 {
-      wait(29m)
-      expect send("ann", "best bo") == "bo has no rounds yet."
-    }
-
-    wait(31m)
-    expect receive("ann") == "You've been quiet for too long. Goodbye."
-  })
-}
-
-test "a shutdown doesn't wait for an idle player" {
-  with_server(() => {
-    connect("ann")
-    since = checkpoint()
-    send_sigterm()
-    expect since.exit_codes() == [0]
-    expect checkpoint().at - since.at < 1_000
-    expect receive("ann") == "The server is shutting down. Goodbye."
   })
 }

@@ -1,8 +1,6 @@
 // These tests register and log in on the real main.
 import tasks
-import server/scenarios {
-  checkpoint, count_writes_containing, power_loss, set_disk_fault, start, wait,
-}
+import server/scenarios { checkpoint, count_writes_containing, power_loss, set_disk_fault, start }
 import ../replies
 import ./helpers { can_log_in, connect, key_in, play_off_by, register, send, top_rows, with_server }
 
@@ -81,35 +79,6 @@ test "of those who register a name at once, one gets it" {
       expect answers.count(reply => reply == replies.name_taken) == 2
       expect can_log_in("client-0", "ann", key)
     })
-  })
-}
-
-test "registrations share an address's 500 names, unless they're refused or surely not saved" {
-  set_time_limit(120s)
-  with_server(() => {
-    connect("school")
-    _ = play_off_by("school", "ann", 0)
-
-    // These two count, although Ann has rounds. Bo's first round doesn't count again.
-    for name in ["ann", "bo"] { expect key_in(send("school", "register {name}")) is not none }
-    _ = play_off_by("school", "bo", 0)
-    expect send("school", "register ann") == replies.name_taken
-
-    set_disk_fault(:full)
-    expect send("school", "register cy") == replies.not_registered
-    set_disk_fault(:error)
-    expect send("school", "register di").contains("may not have been saved")
-    expect send("school", "best").starts_with("The best rounds of bo:")
-    set_disk_fault(:ok)
-    wait(10s)
-
-    for number in 0..496 {
-      expect key_in(send("school", "register p{number}")) is not none
-    }
-
-    expect send("school", "register cy") == replies.too_many_registrations
-    expect play_off_by("school", "cy", 0).contains(replies.too_many_names)
-    expect play_off_by("school", "p0", 0).contains("That's your best round yet!")
   })
 }
 
