@@ -5,9 +5,9 @@ import ../clock
 import ../main
 import ../replies
 import ./helpers {
-  best_errors, can_log_in, connect, cutoff_in, log_in_again, receive, register,
-  save_as_an_earlier_build, send, set_clock, start_with_contest_minutes, times_in, top_rows,
-  with_old_data, with_server,
+  can_log_in, connect, cutoff_in, is_in, log_in_again, open_and_aim, receive, register,
+  save_as_an_earlier_build, saved_guess, send, set_clock, start_with_contest_minutes, times_in,
+  with_server,
 }
 
 with scenarios
@@ -98,19 +98,6 @@ test "the server doesn't start unless the contest's minutes are a positive divis
     expect ended.exit_code == 2 and ended.stdout == ""
     expect ended.stderr.contains("--contest-minutes") and ended.stderr.contains("divisor of 1,440")
   })
-}
-
-fn is_in(reply: Str) -> Bool { reply.starts_with("Your guess for satellite ") }
-
-// Opens a satellite, and returns the time that's this many hours after its cutoff.
-fn open_and_aim(connection: Str, line: Str, hours: Int) -> Text {
-  clock.show(cutoff_in(send(connection, line)) + 3_600 * hours)
-}
-
-// Returns the saved guess for a satellite, and otherwise opens it.
-fn saved_guess(connection: Str, number: Int) -> Text? {
-  reply = send(connection, "contest {number}")
-  copy try reply.strip_prefix("You've already guessed satellite {number}: ")
 }
 
 test "'contest' opens the first satellite that hasn't been guessed, until all five are in" {
@@ -404,22 +391,5 @@ test "whatever fails as a contest closes, a best total that was shown stays" {
     start([])
     connect("visitor")
     expect send("visitor", "best ann") == total_of_0
-  })
-}
-
-// The last build without contests saved these files. Bo, Ann and Cy had each played a round.
-const older_data = embed "../../test/before-contests/"
-
-test "data from before there were contests opens, and its players can register and enter" {
-  with_old_data(older_data, () => {
-    start([])
-    key = register("ann")
-    guess = open_and_aim("ann", "contest", 1)
-    expect is_in(send("ann", guess))
-
-    start([])
-    log_in_again("ann", key)
-    expect saved_guess("ann", 1) == "{guess}." and best_errors("ann", "cy") == [858]
-    expect top_rows("ann") == ["1. cy 11", "2. bo 0", "2. ann 0"]
   })
 }

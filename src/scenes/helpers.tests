@@ -216,3 +216,16 @@ pub fn play_late(connection: Str, name: Str, days_late: Int) -> Text {
   cutoff = cutoff_in(send(connection, "play {name}"))
   send(connection, clock.show(cutoff + days_late * 86_400))
 }
+
+pub fn is_in(reply: Str) -> Bool { reply.starts_with("Your guess for satellite ") }
+
+// Opens a satellite, and returns the time that's this many hours after its cutoff.
+pub fn open_and_aim(connection: Str, line: Str, hours: Int) -> Text {
+  clock.show(cutoff_in(send(connection, line)) + 3_600 * hours)
+}
+
+// Returns the saved guess for a satellite, and otherwise opens it.
+pub fn saved_guess(connection: Str, number: Int) -> Text? {
+  reply = send(connection, "contest {number}")
+  copy try reply.strip_prefix("You've already guessed satellite {number}: ")
+}
