@@ -3,9 +3,9 @@ import time
 import server/scenarios { checkpoint, close, kill, move_clock, wait }
 import ../clock { SkyTime }
 import ../replies
+import ./contest_helpers { standings_in, start_with_contest_minutes }
 import ./helpers {
-  can_log_in, connect, cutoff_in, numbers_before, register, send, standings_in,
-  start_with_contest_minutes, times_in, with_server,
+  can_log_in, connect, cutoff_in, numbers_before, register, send, times_in, with_server,
 }
 
 with scenarios

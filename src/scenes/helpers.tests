@@ -1,19 +1,14 @@
-// Helpers for the tests that run the real main, and talk to it as a player would.
+// Helpers for the scenes, which run the real main on a simulated network, disk and clock, and talk
+// to it as a player would.
 import time
-import server/rules
-import server/saved_state
 import server/scenarios {
-  checkpoint, close, main_host, move_clock, start, write_bytes, write_bytes_until, write_file,
+  checkpoint, close, move_clock, start, write_bytes, write_bytes_until, write_file,
 }
 import ../clock { SkyTime }
-import ../key { Key }
 import ../main
-import ../player { Name }
 import ../replies
-import ../satellite_number { SatelliteNumber }
-import ../state { database }
 
-const address = "127.0.0.1:8090"
+pub const address = "127.0.0.1:8090"
 
 pub fn with_server(scene: fn()) {
   scenarios.run(main.main, settings: ["--listen", address], scene)
@@ -141,33 +136,11 @@ pub fn set_clock(day_and_time: Str) {
   move_clock(wanted - Moment.from_ms(checkpoint().at))
 }
 
-pub fn start_with_contest_minutes(minutes: Int) {
-  start(["--listen", address, "--contest-minutes", "{minutes}"])
-}
-
 // Logs in on a new connection that has the same name, in place of one that a restart has ended.
 pub fn log_in_again(name: Str, key: Str) {
   close(name)
   connect(name)
   expect can_log_in(name, name, key)
-}
-
-// Saves a guess straight to the stopped server's data, as builds that took any day did.
-pub fn save_as_an_earlier_build(name: Name, key: Str, number: SatelliteNumber, guess: SkyTime) {
-  main_host().run_function(() => {
-    with saved_state.Store = database.open_in("data") {
-      login = database.state().accounts.log_in(name, Key(key))
-      :puzzle(opened) = database.state().contests.opening(login, number) else panic("it's guessed")
-      outcome = database.change(rules.no_caller(), (state, tx) => {
-        state.contests.enter(login, opened, guess, tx.now)
-      })
-
-      expect outcome == :saved
-      database.close()
-    } catch e {
-      panic("can't save the guess: {e}")
-    }
-  })
 }
 
 // Plays the rounds of sixteen players, and checks `top` along the way.
@@ -206,26 +179,8 @@ pub fn fill_table_with_ties() {
   expect top_rows_for("ann-2") == leaders + ["...", "14. ann-2 250"]
 }
 
-// Returns the standings in the reply to `results`, with their words one space apart.
-pub fn standings_in(results: Str) -> List<Text> {
-  results.cut_text("\nYour guesses:").0.lines()[7..].map(line => line.words().list().join(" "))
-}
-
 // Plays a round with a guess that's days late, and returns the verdict.
 pub fn play_late(connection: Str, name: Str, days_late: Int) -> Text {
   cutoff = cutoff_in(send(connection, "play {name}"))
   send(connection, clock.show(cutoff + days_late * 86_400))
-}
-
-pub fn is_in(reply: Str) -> Bool { reply.starts_with("Your guess for satellite ") }
-
-// Opens a satellite, and returns the time that's this many hours after its cutoff.
-pub fn open_and_aim(connection: Str, line: Str, hours: Int) -> Text {
-  clock.show(cutoff_in(send(connection, line)) + 3_600 * hours)
-}
-
-// Returns the saved guess for a satellite, and otherwise opens it.
-pub fn saved_guess(connection: Str, number: Int) -> Text? {
-  reply = send(connection, "contest {number}")
-  copy try reply.strip_prefix("You've already guessed satellite {number}: ")
 }

@@ -2,7 +2,9 @@
 import tasks
 import server/scenarios { set_disk_fault, wait }
 import ../replies
-import ./helpers { best_errors, connect, key_in, play_late, play_off_by, send, with_server }
+import ./helpers {
+  address, best_errors, connect, key_in, play_late, play_off_by, send, with_server,
+}
 
 with scenarios
 

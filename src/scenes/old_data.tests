@@ -1,8 +1,9 @@
 // Data that earlier builds saved still opens, and gives the same answers.
 import server/scenarios { move_clock, start }
+import ./contest_helpers { is_in, open_and_aim, saved_guess }
 import ./helpers {
-  best_errors, connect, expect_top_before_and_after_a_restart, is_in, log_in_again, open_and_aim,
-  play_off_by, register, saved_guess, send, top_rows, with_old_data,
+  best_errors, connect, expect_top_before_and_after_a_restart, log_in_again, play_off_by, register,
+  send, top_rows, with_old_data,
 }
 
 with scenarios

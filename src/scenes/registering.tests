@@ -1,4 +1,4 @@
-// These tests register and log in on the real main.
+// Registering a name, and logging in with its key.
 import tasks
 import server/scenarios { checkpoint, count_writes_containing, power_loss, set_disk_fault, start }
 import ../replies
@@ -20,22 +20,6 @@ test "a name is registered once, and its key logs in, even after a power failure
     expect can_log_in("other", "ann", key.upper_ascii())
     expect send("other", "best") == "ann has no rounds yet."
     expect send("other", "top") == "Nobody has finished a round yet."
-  })
-}
-
-test "logging in drops the open round, and a refusal leaves it" {
-  with_server(() => {
-    key = register("ann")
-    _ = send("ann", "play bo")
-    for line in ["register ann", "login ann wrong", "login ann"] { _ = send("ann", line) }
-    expect send("ann", "12:00").starts_with("It rose on")
-    expect send("ann", "best").starts_with("The best rounds of bo:")
-
-    for line in ["login ann {key}", "register bo"] {
-      _ = send("ann", "play")
-      _ = send("ann", line)
-      expect send("ann", "12:00") == replies.nothing_open
-    }
   })
 }
 

@@ -3,10 +3,10 @@ import server/scenarios { close, kill, send_sigterm, start }
 import ../clock { SkyTime }
 import ../replies
 import ../round
+import ./contest_helpers { save_as_an_earlier_build, standings_in, start_with_contest_minutes }
 import ./helpers {
-  can_log_in, connect, cutoff_in, fill_table_with_ties, fix_draws, log_in_again, register,
-  save_as_an_earlier_build, send, set_clock, standings_in, start_with_contest_minutes, times_in,
-  with_old_data, with_server,
+  can_log_in, connect, cutoff_in, fill_table_with_ties, fix_draws, log_in_again, register, send,
+  set_clock, times_in, with_old_data, with_server,
 }
 
 with scenarios

@@ -1,0 +1,68 @@
+// Helpers for the scenes that enter contests.
+import server/rules
+import server/saved_state
+import server/scenarios { kill, main_host, start }
+import ../clock { SkyTime }
+import ../key { Key }
+import ../player { Name }
+import ../satellite_number { SatelliteNumber }
+import ../state { database }
+import ./helpers { address, cutoff_in, log_in_again, register, send }
+
+pub fn start_with_contest_minutes(minutes: Int) {
+  start(["--listen", address, "--contest-minutes", "{minutes}"])
+}
+
+pub fn is_in(reply: Str) -> Bool { reply.starts_with("Your guess for satellite ") }
+
+// Opens a satellite, and returns the time that's this many hours after its cutoff.
+pub fn open_and_aim(connection: Str, line: Str, hours: Int) -> Text {
+  clock.show(cutoff_in(send(connection, line)) + 3_600 * hours)
+}
+
+// Returns the saved guess for a satellite, and otherwise opens it.
+pub fn saved_guess(connection: Str, number: Int) -> Text? {
+  reply = send(connection, "contest {number}")
+  copy try reply.strip_prefix("You've already guessed satellite {number}: ")
+}
+
+// Saves a guess straight to the stopped server's data, as builds that took any day did.
+pub fn save_as_an_earlier_build(name: Name, key: Str, number: SatelliteNumber, guess: SkyTime) {
+  main_host().run_function(() => {
+    with saved_state.Store = database.open_in("data") {
+      login = database.state().accounts.log_in(name, Key(key))
+      :puzzle(opened) = database.state().contests.opening(login, number) else panic("it's guessed")
+      outcome = database.change(rules.no_caller(), (state, tx) => {
+        state.contests.enter(login, opened, guess, tx.now)
+      })
+
+      expect outcome == :saved
+      database.close()
+    } catch e {
+      panic("can't save the guess: {e}")
+    }
+  })
+}
+
+// Returns the standings in the reply to `results`, with their words one space apart.
+pub fn standings_in(results: Str) -> List<Text> {
+  results.cut_text("\nYour guesses:").0.lines()[7..].map(line => line.words().list().join(" "))
+}
+
+pub fn all_puzzles(connection: Str) -> List<Text> {
+  List.filled_by(5, index => send(connection, "contest {index + 1}"))
+}
+
+// Returns the open contest's closing time, as in "03-02 00:00".
+pub fn closing_time(connection: Str) -> Text {
+  heading = send(connection, "contest 5").lines()[0]
+  heading.trim_prefix("Contest satellite 5 of 5. Entries close at 2027-").trim_suffix(" UTC.")
+}
+
+pub fn enter_ann_with_a_total_of_0() {
+  key = register("ann")
+  kill()
+  save_as_an_earlier_build("ann", key, 1, clock.on_day(9_999, 0))
+  start([])
+  log_in_again("ann", key)
+}
