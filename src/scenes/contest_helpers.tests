@@ -5,9 +5,10 @@ import server/scenarios { kill, main_host, start }
 import ../clock { SkyTime }
 import ../key { Key }
 import ../player { Name }
+import ../round
 import ../satellite_number { SatelliteNumber }
 import ../state { database }
-import ./helpers { address, cutoff_in, log_in_again, register, send }
+import ./helpers { address, cutoff_in, fix_draws, log_in_again, register, send }
 
 pub fn start_with_contest_minutes(minutes: Int) {
   start(["--listen", address, "--contest-minutes", "{minutes}"])
@@ -65,4 +66,27 @@ pub fn enter_ann_with_a_total_of_0() {
   save_as_an_earlier_build("ann", key, 1, clock.on_day(9_999, 0))
   start([])
   log_in_again("ann", key)
+}
+
+// Fixes the next contest's satellites, and returns the rises that `play` would give for them.
+pub fn fix_next_contest(first_seed: Int) -> List<SkyTime> {
+  seeds = List.filled_by(5, index => first_seed + 10_000 * index)
+  rises = seeds.map(seed => {
+    fix_draws(seed)
+    round.random_round().judge(0).rise
+  })
+
+  for seed in seeds { fix_draws(seed) }
+  rises
+}
+
+pub fn confirmation(number: Int, time: Str) -> Text {
+  "Your guess for satellite {number} is in: {time}. "
+    + "Type 'contest' to go on, and 'results' once the contest has closed."
+}
+
+// Guesses that a satellite rises right at its cutoff.
+pub fn enter_any_guess(connection: Str, number: Int) {
+  guess = open_and_aim(connection, "contest {number}", 0)
+  expect send(connection, guess) == confirmation(number, guess)
 }

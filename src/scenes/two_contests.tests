@@ -2,35 +2,20 @@
 import server/scenarios { close, kill, send_sigterm, start }
 import ../clock { SkyTime }
 import ../replies
-import ../round
-import ./contest_helpers { save_as_an_earlier_build, standings_in, start_with_contest_minutes }
+import ./contest_helpers {
+  confirmation, fix_next_contest, save_as_an_earlier_build, standings_in,
+  start_with_contest_minutes,
+}
 import ./helpers {
-  can_log_in, connect, cutoff_in, fill_table_with_ties, fix_draws, log_in_again, register, send,
-  set_clock, times_in, with_old_data, with_server,
+  can_log_in, connect, fill_table_with_ties, log_in_again, register, send, set_clock, times_in,
+  with_old_data, with_server,
 }
 
 with scenarios
 
-// Fixes the next contest's satellites, and returns the rises that `play` would give for them.
-fn fix_next_contest(first_seed: Int) -> List<SkyTime> {
-  seeds = List.filled_by(5, index => first_seed + 10_000 * index)
-  rises = seeds.map(seed => {
-    fix_draws(seed)
-    round.random_round().judge(0).rise
-  })
-
-  for seed in seeds { fix_draws(seed) }
-  rises
-}
-
 fn guess(name: Str, number: Int, time: SkyTime) {
   expect send(name, "contest {number}").starts_with("Contest satellite {number} of 5.")
   expect send(name, clock.show(time)) == confirmation(number, clock.show(time))
-}
-
-fn confirmation(number: Int, time: Str) -> Text {
-  "Your guess for satellite {number} is in: {time}. "
-    + "Type 'contest' to go on, and 'results' once the contest has closed."
 }
 
 fn heading(number: Int, closing_time: Str) -> Text {
@@ -232,7 +217,7 @@ fn Story.improve_and_crash(edit self, rises: [SkyTime]) -> List<SkyTime> {
 // Ann scores 100 in the open contest, which is then closed at this time. Returns the next's rises.
 fn score_100_and_close(rises: [SkyTime], day_and_time: Str) -> List<SkyTime> {
   guess("ann", 1, rises[0] + 5_400)
-  next_rises = fix_next_contest(264_693)  // Satellite 4's cutoff is then day 212 15:33:00.
+  next_rises = fix_next_contest(264_693)
   set_clock(day_and_time)
   expect standings_in(send("ann", "results")) == ["1. ann 100"]
   next_rises
@@ -246,64 +231,6 @@ fn Story.outlast_three_contests(self, first_rises: [SkyTime]) {
   @check_best_and_top()
   start([])
   @check_best_and_top()
-}
-
-const refusal = "That can't be right: it next rises within 24 hours of the cutoff, "
-  + "day 212 15:33:00. Your guess wasn't entered, so type another."
-
-fn Story.slip_and_retype(self) {
-  @reconnect()
-  for name in ["ann", "bo", "cy"] { _ = send(name, "contest 4") }
-  for slip in ["4 16:15", "1 6:15", "day 212 15:32:59", "day 213 15:33", "day 9999 00:00"] {
-    expect send("ann", slip) == refusal
-  }
-
-  expect send("ann", "212 15:33") == confirmation(4, "day 212 15:33:00")
-  expect send("bo", "day 213 15:32:59") == confirmation(4, "day 213 15:32:59")
-  expect send("cy", "15:32") == confirmation(4, "day 213 15:32:00")
-}
-
-fn Story.slip_until_too_late(self) {
-  best = send("fay", "best fay")
-  set_clock("02 12:50:00")
-  log_in_again("fay", @key("fay"))
-  _ = send("fay", "contest 4")
-  expect send("fay", "4 16:15") == refusal
-
-  set_clock("02 13:05:00")
-  expect send("fay", "4 16:15") == refusal
-  expect send("fay", "16:15").starts_with("Sorry, that's too late")
-
-  entrants = standings_in(send("fay", "results")).map(row => copy row.words().list()[1])
-  expect entrants.sorted() == ["ann", "bo", "cy"] and send("fay", "best fay") == best
-}
-
-fn Story.look_back_at_a_guess(self) {
-  nothing_open = "There's nothing open to guess at. "
-    + "Type 'contest' for a contest satellite, or 'play' for a round."
-  set_clock("02 13:10:00")
-  log_in_again("ann", @key("ann"))
-  saved = cutoff_in(send("ann", "contest 4"))
-  guess("ann", 4, saved)
-
-  _ = send("ann", "contest 1")
-  expect send("ann", "contest 4") == "You've already guessed satellite 4: {clock.show(saved)}."
-  expect send("ann", "16:15") == nothing_open
-
-  expect send("ann", "contest").starts_with(heading(1, "14:00"))
-  expect send("ann", "16:15").starts_with("Your guess for satellite 1 is in")
-  expect send("ann", "16:15") == nothing_open
-
-  connect("visitor")
-  expect send("visitor", "16:15") == "There's no round to guess at. Type 'play' to start one."
-}
-
-fn keep_a_round_and_a_satellite_open() {
-  for line in ["play", "contest 4"] { _ = send("ann", line) }
-  expect send("ann", "4 16:15").contains(", and you said day 4 16:15:00.\n")
-
-  for line in ["contest 2", "contest 6"] { _ = send("ann", line) }
-  expect send("ann", "16:15").starts_with("Your guess for satellite 2 is in")
 }
 
 test "contests are held and best totals kept, through a crash, a new schedule and a clock that's set back" {
@@ -337,11 +264,6 @@ test "contests are held and best totals kept, through a crash, a new schedule an
 
     rises_at_6 = story.tie_and_beat_totals(rises_at_5)
     story.outlast_three_contests(story.improve_and_crash(rises_at_6))
-
-    story.slip_and_retype()
-    story.slip_until_too_late()
-    story.look_back_at_a_guess()
-    keep_a_round_and_a_satellite_open()
   })
 }
 

@@ -1,6 +1,7 @@
 // Which round or contest satellite a guess is for, and what drops it.
 import server/scenarios
 import ../replies
+import ./contest_helpers { confirmation, enter_any_guess, open_and_aim }
 import ./helpers { can_log_in, connect, register, send, with_server }
 
 with scenarios
@@ -56,5 +57,49 @@ test "logging in drops the open round, and a refusal leaves it" {
       _ = send("ann", line)
       expect send("ann", "12:00") == replies.nothing_open
     }
+  })
+}
+
+const nothing_open =
+  "There's nothing open to guess at. Type 'contest' for a contest satellite, or 'play' for a round."
+
+test "looking back at a saved guess drops the open satellite" {
+  with_server(() => {
+    _ = register("ann")
+    saved = open_and_aim("ann", "contest 4", 0)
+    expect send("ann", saved) == confirmation(4, saved)
+
+    _ = send("ann", "contest 1")
+    expect send("ann", "contest 4") == "You've already guessed satellite 4: {saved}."
+    expect send("ann", "16:15") == nothing_open
+
+    expect send("ann", "contest").starts_with("Contest satellite 1 of 5.")
+    expect send("ann", "16:15").starts_with("Your guess for satellite 1 is in")
+    expect send("ann", "16:15") == nothing_open
+  })
+}
+
+test "looking back at a saved guess leaves the open round, which takes a guess on any day" {
+  with_server(() => {
+    _ = register("ann")
+    enter_any_guess("ann", 4)
+    for line in ["play", "contest 4"] { _ = send("ann", line) }
+    expect send("ann", "4 16:15").contains(", and you said day 4 16:15:00.\n")
+  })
+}
+
+test "asking for a satellite that doesn't exist leaves the open one" {
+  with_server(() => {
+    _ = register("ann")
+    _ = send("ann", "contest 2")
+    expect send("ann", "contest 6") == "The contest's satellites are numbered 1 to 5."
+    expect send("ann", "16:15").starts_with("Your guess for satellite 2 is in")
+  })
+}
+
+test "with nothing open, a visitor who isn't logged in is only pointed at 'play'" {
+  with_server(() => {
+    connect("visitor")
+    expect send("visitor", "16:15") == "There's no round to guess at. Type 'play' to start one."
   })
 }
