@@ -4,11 +4,12 @@ import server/saved_state
 import server/scenarios { kill, main_host, start }
 import ../clock { SkyTime }
 import ../key { Key }
+import ../main
 import ../player { Name }
 import ../round
 import ../satellite_number { SatelliteNumber }
 import ../state { database }
-import ./helpers { address, cutoff_in, fix_draws, log_in_again, register, send }
+import ./helpers { address, cutoff_in, fix_draws, log_in_again, register, send, set_clock }
 
 pub fn start_with_contest_minutes(minutes: Int) {
   start(["--listen", address, "--contest-minutes", "{minutes}"])
@@ -60,16 +61,27 @@ pub fn closing_time(connection: Str) -> Text {
   heading.trim_prefix("Contest satellite 5 of 5. Entries close at 2027-").trim_suffix(" UTC.")
 }
 
-pub fn enter_ann_with_a_total_of_0() {
-  key = register("ann")
-  kill()
-  save_as_an_earlier_build("ann", key, 1, clock.on_day(9_999, 0))
-  start([])
-  log_in_again("ann", key)
+pub fn confirmation(number: Int, time: Str) -> Text {
+  "Your guess for satellite {number} is in: {time}. "
+    + "Type 'contest' to go on, and 'results' once the contest has closed."
 }
 
-// Fixes the next contest's satellites, and returns the rises that `play` would give for them.
-pub fn fix_next_contest(first_seed: Int) -> List<SkyTime> {
+fn enter_guess(connection: Str, number: Int, time: SkyTime) {
+  expect send(connection, "contest {number}").starts_with("Contest satellite {number} of 5.")
+  expect send(connection, clock.show(time)) == confirmation(number, clock.show(time))
+}
+
+// Guesses that a satellite rises right at its cutoff.
+pub fn enter_any_guess(connection: Str, number: Int) {
+  enter_guess(connection, number, cutoff_in(send(connection, "contest {number}")))
+}
+
+// A contest whose draws were fixed, so that a test knows its answers.
+pub data KnownContest { rises: List<SkyTime> }
+
+// Fixes the draws of the next contest to open, and works out its rises as `play` would. No round
+// may be played before it opens, since that would use the draws up.
+pub fn fix_next_contest(first_seed: Int) -> KnownContest {
   seeds = List.filled_by(5, index => first_seed + 10_000 * index)
   rises = seeds.map(seed => {
     fix_draws(seed)
@@ -77,16 +89,39 @@ pub fn fix_next_contest(first_seed: Int) -> List<SkyTime> {
   })
 
   for seed in seeds { fix_draws(seed) }
-  rises
+  KnownContest { rises }
 }
 
-pub fn confirmation(number: Int, time: Str) -> Text {
-  "Your guess for satellite {number} is in: {time}. "
-    + "Type 'contest' to go on, and 'results' once the contest has closed."
+pub fn KnownContest.time_off_by(self, number: Int, error: Duration) -> SkyTime {
+  @rises[number - 1] + error.seconds()
 }
 
-// Guesses that a satellite rises right at its cutoff.
-pub fn enter_any_guess(connection: Str, number: Int) {
-  guess = open_and_aim(connection, "contest {number}", 0)
-  expect send(connection, guess) == confirmation(number, guess)
+// A guess scores 1,000 if it's spot on, 500 at 10 minutes off, 250 at 30 and 100 at 90.
+pub fn KnownContest.guess(self, connection: Str, number: Int, off_by: Duration) {
+  enter_guess(connection, number, @time_off_by(number, off_by))
+}
+
+// The scene is given the first contest, which closes at "01 10:00:00".
+pub fn with_hourly_contests(scene: fn(KnownContest)) {
+  first = fix_next_contest(1)
+  settings = ["--listen", address, "--contest-minutes", "60"]
+  scenarios.run(main.main, settings: settings, () => scene(first))
+}
+
+// Sets the clock to a time by which the open contest is due, and returns the next one. Each seed
+// gives other satellites.
+pub fn move_on_to_next_contest(day_and_time: Str, seed: Int) -> KnownContest {
+  next = fix_next_contest(seed)
+  set_clock(day_and_time)
+  next
+}
+
+// Registers, and guesses day 9999 for satellite 1. Only an earlier build took a guess that scores
+// nothing, so this restarts the server, and ends every other connection.
+pub fn enter_with_a_total_of_0(name: Name) {
+  key = register(name)
+  kill()
+  save_as_an_earlier_build(name, key, 1, clock.on_day(9_999, 0))
+  start([])
+  log_in_again(name, key)
 }

@@ -184,3 +184,13 @@ pub fn play_late(connection: Str, name: Str, days_late: Int) -> Text {
   cutoff = cutoff_in(send(connection, "play {name}"))
   send(connection, clock.show(cutoff + days_late * 86_400))
 }
+
+// Returns a player's `best`, which has to be the same whether or not it's asked under their name.
+pub fn best_of(name: Str) -> Text {
+  connect("asker")
+  reply = send("asker", "best {name}")
+  _ = send("asker", "play {name}")
+  expect send("asker", "best") == reply
+  close("asker")
+  reply
+}

@@ -2,14 +2,14 @@
 import tasks
 import server/scenarios { set_disk_fault, start, wait }
 import ../replies
-import ./contest_helpers { closing_time, enter_ann_with_a_total_of_0, is_in, open_and_aim }
+import ./contest_helpers { closing_time, enter_with_a_total_of_0, is_in, open_and_aim }
 import ./helpers { connect, log_in_again, register, send, set_clock, with_server }
 
 with scenarios
 
 test "results need no login, and wait until the closing has been saved" {
   with_server(() => {
-    enter_ann_with_a_total_of_0()
+    enter_with_a_total_of_0("ann")
     connect("visitor")
     set_clock("01 23:59:58")
     expect send("visitor", "results") == replies.no_results

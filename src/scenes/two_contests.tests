@@ -8,7 +8,7 @@ import ./contest_helpers {
 }
 import ./helpers {
   can_log_in, connect, fill_table_with_ties, log_in_again, register, send, set_clock, times_in,
-  with_old_data, with_server,
+  with_server,
 }
 
 with scenarios
@@ -147,7 +147,7 @@ fn Story.skip_a_contest(self) -> List<SkyTime> {
   @reconnect()
   expect send("bo", "results") == results and send("bo", "contest").starts_with(heading(1, "01:00"))
 
-  rises = fix_next_contest(200_000)
+  rises = fix_next_contest(200_000).rises
   set_clock("02 01:30:00")
   expect send("bo", "results") == results
   rises
@@ -163,7 +163,7 @@ fn Story.close_while_stopped(self, rises: [SkyTime]) -> List<SkyTime> {
   guess("ann", 1, rises[0] + 5_400)
   send_sigterm()
   set_clock("02 05:10:00")
-  next_rises = fix_next_contest(300_000)
+  next_rises = fix_next_contest(300_000).rises
   start([])
   @reconnect()
 
@@ -180,62 +180,9 @@ fn Story.close_while_stopped(self, rises: [SkyTime]) -> List<SkyTime> {
   next_rises
 }
 
-// Returns the rises of the contest that's open at 06:05.
-fn Story.tie_and_beat_totals(edit self, rises: [SkyTime]) -> List<SkyTime> {
-  set_clock("02 05:20:00")
-  guess("bo", 1, rises[0])
-  guess("bo", 2, rises[1] + 600)
-  for index in 0..2 { guess("cy", index + 1, rises[index]) }
-  guess("fay", 3, rises[2] + 5_400)
-  @check_best_and_top()
-
-  next_rises = fix_next_contest(400_000)
-  set_clock("02 06:05:00")
-
-  // This closes the contest before any round can use up the next one's draws.
-  expect send("cy", "best").ends_with("\nBest contest total: 2000 (2027-03-02 06:00 UTC).")
-  @set_best_total("cy", 2_000, "06:00")
-  @set_best_total("fay", 100, "06:00")
-  @check_best_and_top()
-  next_rises
-}
-
-// Returns the rises of the contest that's open at 09:30.
-fn Story.improve_and_crash(edit self, rises: [SkyTime]) -> List<SkyTime> {
-  set_clock("02 06:10:00")
-  guess("eve", 1, rises[0] + 1_800)
-  kill()
-  set_clock("02 09:30:00")
-  next_rises = fix_next_contest(100_000)
-  start([])
-  @set_best_total("eve", 250, "07:00")
-  @check_best_and_top()
-  @reconnect()
-  next_rises
-}
-
-// Ann scores 100 in the open contest, which is then closed at this time. Returns the next's rises.
-fn score_100_and_close(rises: [SkyTime], day_and_time: Str) -> List<SkyTime> {
-  guess("ann", 1, rises[0] + 5_400)
-  next_rises = fix_next_contest(264_693)
-  set_clock(day_and_time)
-  expect standings_in(send("ann", "results")) == ["1. ann 100"]
-  next_rises
-}
-
-fn Story.outlast_three_contests(self, first_rises: [SkyTime]) {
-  var rises = copy first_rises
-  for hour in 10..=12 { rises = score_100_and_close(rises, "02 {hour}:00:00") }
-
-  set_clock("02 12:30:00")
-  @check_best_and_top()
-  start([])
-  @check_best_and_top()
-}
-
 test "contests are held and best totals kept, through a crash, a new schedule and a clock that's set back" {
   set_time_limit(120s)
-  rises = fix_next_contest(1)
+  rises = fix_next_contest(1).rises
   with_server(() => {
     set_clock("01 10:00:00")
     fill_table_with_ties()
@@ -255,66 +202,8 @@ test "contests are held and best totals kept, through a crash, a new schedule an
 
     story.check_best_and_top()
 
-    rises_at_5 = story.close_while_stopped(story.skip_a_contest())
+    _ = story.close_while_stopped(story.skip_a_contest())
     story.set_best_total("p10", 1_000, "02:00")
     story.check_best_and_top()
-    expect send("ann", "best") == send("bo", "best ann")
-    expect send("eve", "best")
-      == "eve has no rounds yet.\nBest contest total: 0 (2027-03-02 00:00 UTC)."
-
-    rises_at_6 = story.tie_and_beat_totals(rises_at_5)
-    story.outlast_three_contests(story.improve_and_crash(rises_at_6))
-  })
-}
-
-// The last build without best totals saved these files, just after the contest of 2027-03-02 00:00
-// had closed. The next is open until the following midnight.
-const older_data = embed "../../test/before-best-totals/"
-const older_key_of_ann = "wey4t2pt3uzlkfo0"
-
-fn expect_older_totals() {
-  for (name, total) in [("ann", 1_500), ("eve", 0)] {
-    expect send("ann", "best {name}")
-      == "{name} has no rounds yet.\nBest contest total: {total} (2027-03-02 00:00 UTC)."
-  }
-}
-
-test "in data from before there were best totals, the results count, and outlast later contests" {
-  with_old_data(older_data, () => {
-    set_clock("03 00:10:00")
-    var rises = fix_next_contest(1)
-    start_with_contest_minutes(60)
-    connect("ann")
-    expect can_log_in("ann", "ann", older_key_of_ann)
-    expect standings_in(send("ann", "results")) == ["1. ann 1500", "2. eve 0"]
-    expect_older_totals()
-
-    for hour in 1..=2 { rises = score_100_and_close(rises, "03 0{hour}:00:00") }
-    expect_older_totals()
-  })
-}
-
-// The last build that took a contest guess on any day saved these files, while the contest of
-// 2027-03-02 00:00 was open. Eve had guessed day 9999 00:00 for satellite 1.
-const data_with_a_slip = embed "../../test/before-guess-limits/"
-const older_key_of_eve = "wey4t2pt3uzlkfo0"
-
-test "in data from before guesses had to be within a day, one that isn't stays, and is scored" {
-  with_old_data(data_with_a_slip, () => {
-    rises = fix_next_contest(1)  // That contest had these draws too.
-    start_with_contest_minutes(60)
-    connect("eve")
-    expect can_log_in("eve", "eve", older_key_of_eve)
-    expect send("eve", "contest 1") == "You've already guessed satellite 1: day 9999 00:00:00."
-    guess("eve", 2, rises[1])
-
-    set_clock("02 00:00:00")
-    results = send("eve", "results")
-    expect standings_in(results) == ["1. eve 1000"]
-    expect results.ends_with("""
-      Your guesses:
-        Satellite 1: day 9999 00:00:00, 14386336 minutes off, for a score of 0.
-        Satellite 2: {clock.show(rises[1])}, 0 minutes off, for a score of 1000.
-      """)
   })
 }
