@@ -1,10 +1,11 @@
 // Entering a contest: its login, its puzzles, and saving one guess at each.
 import tasks
-import server/scenarios { power_loss, set_disk_fault, wait }
+import server/scenarios { kill, power_loss, set_disk_fault, wait }
 import ../clock
 import ../replies
 import ./contest_helpers {
-  all_puzzles, closing_time, is_in, open_and_aim, saved_guess, start_with_contest_minutes,
+  all_puzzles, closing_time, enter_any_guess, is_in, open_and_aim, saved_guess,
+  start_with_contest_minutes, with_hourly_contests,
 }
 import ./helpers {
   can_log_in, connect, cutoff_in, log_in_again, receive, register, send, set_clock, times_in,
@@ -147,5 +148,40 @@ test "whatever fails, what two connections are told about their guesses is true"
       if reply == replies.guess_not_saved { expect saved != "{guesses[index]}." }
       if reply.contains("the first guess is final") { expect saved == "{guesses[1 - index]}." }
     }
+  })
+}
+
+test "a player's first guess is final, even on another connection that has the satellite open" {
+  with_hourly_contests(contest => {
+    key = register("ann")
+    _ = register("bo")
+    connect("other")
+    expect can_log_in("other", "ann", key)
+    puzzle = send("ann", "contest")
+    expect puzzle.starts_with("Contest satellite 1 of 5. Entries close at 2027-03-01 10:00 UTC.")
+    expect send("bo", "contest") == puzzle and send("other", "contest") == puzzle
+
+    contest.guess("ann", 1, off_by: 0m)
+    second = clock.show(contest.time_off_by(1, 1h))
+    expect send("other", second).starts_with("Sorry, the first guess is final")
+    expect saved_guess("ann", 1) == "{clock.show(contest.rises[0])}."
+    expect send("ann", "contest").starts_with("Contest satellite 2 of 5.")
+  })
+}
+
+test "each player's guesses and remaining puzzles outlast a crash and a new schedule" {
+  with_server(() => {
+    keys = Map.of(["ann", "bo", "cy", "fay"], name => (name, register(name)))
+    for number in [1, 2] { enter_any_guess("ann", number) }
+    for number in [4, 5] { enter_any_guess("bo", number) }
+    for number in 1..=5 { enter_any_guess("cy", number) }
+    satellites = keys.keys().map(name => all_puzzles(name))
+
+    kill()
+    start_with_contest_minutes(60)
+    for name, key in keys { log_in_again(name, key) }
+    expect keys.keys().map(name => all_puzzles(name)) == satellites
+    expect send("cy", "contest").starts_with("All five of your guesses are in.")
+    expect send("ann", "results") == replies.no_results
   })
 }

@@ -194,3 +194,10 @@ pub fn best_of(name: Str) -> Text {
   close("asker")
   reply
 }
+
+// Gives p0 to p10, in that order, five rounds that are spot on. That's one more than `top` lists.
+pub fn play_eleven_perfect_totals(connection: Str) {
+  for number in 0..=10 {
+    for _ in 0..5 { _ = play_off_by(connection, "p{number}", 0) }
+  }
+}

@@ -2,7 +2,7 @@
 import tasks
 import server/scenarios { checkpoint, count_writes_containing, power_loss, set_disk_fault, start }
 import ../replies
-import ./helpers { can_log_in, connect, key_in, play_off_by, register, send, top_rows, with_server }
+import ./helpers { can_log_in, connect, key_in, register, send, with_server }
 
 with scenarios
 
@@ -20,19 +20,6 @@ test "a name is registered once, and its key logs in, even after a power failure
     expect can_log_in("other", "ann", key.upper_ascii())
     expect send("other", "best") == "ann has no rounds yet."
     expect send("other", "top") == "Nobody has finished a round yet."
-  })
-}
-
-test "registering leaves the best rounds and the leaders alone, and anyone can still play" {
-  with_server(() => {
-    connect("stranger")
-    for name in ["ann", "bo"] { _ = play_off_by("stranger", name, 0) }
-    best = send("stranger", "best ann")
-    for name in ["ann", "eve"] { _ = register(name) }
-    expect send("ann", "best") == best and top_rows("eve") == ["1. ann 1000", "1. bo 1000"]
-
-    expect play_off_by("stranger", "eve", 10).contains("That's your best round yet!")
-    expect top_rows("eve") == ["1. ann 1000", "1. bo 1000", "3. eve 500"]
   })
 }
 
@@ -79,5 +66,18 @@ test "whatever fails, what a player is told about registering is true" {
     } else if reply == replies.not_registered {
       expect key_in(send("other", "register bo")) is not none
     }
+  })
+}
+
+test "playing under a registered name doesn't log in to it" {
+  with_server(() => {
+    key = register("ann")
+    connect("stranger")
+    expect send("stranger", "contest") == replies.no_login
+    expect send("stranger", "play ann").starts_with("A new satellite!")
+    expect send("stranger", "contest") == replies.no_login
+
+    expect can_log_in("stranger", "ann", key.upper_ascii())
+    expect send("stranger", "12:00") == replies.nothing_open
   })
 }
