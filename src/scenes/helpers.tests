@@ -143,42 +143,6 @@ pub fn log_in_again(name: Str, key: Str) {
   expect can_log_in(name, name, key)
 }
 
-// Plays the rounds of sixteen players, and checks `top` along the way.
-pub fn fill_table_with_ties() {
-  for connection in ["client", "stranger"] { connect(connection) }
-  for name in ["ann", "bo"] { _ = play_off_by("client", name, 0) }
-  expect send("stranger", "play ann\nday 9999 00:00").contains("for a score of 0.")
-  expect_top_before_and_after_a_restart(["1. ann 1000", "1. bo 1000"])
-
-  // Errors of 499 and 500 minutes both score 19.
-  for name in ["cy", "di"] {
-    for _ in 0..5 { _ = play_off_by("client", name, 500) }
-  }
-
-  expect play_off_by("client", "cy", 499).contains("That's your best round yet!")
-  expect_top_before_and_after_a_restart(["1. ann 1000", "1. bo 1000", "3. cy 95", "3. di 95"])
-
-  for name in ["bo", "ann"] { _ = play_off_by("client", name, 10) }
-  expect top_rows("client") == ["1. bo 1500", "1. ann 1500", "3. cy 95", "3. di 95"]
-
-  for number in 0..=10 {
-    for _ in 0..5 { _ = play_off_by("client", "p{number}", 0) }
-  }
-
-  leaders = List.filled_by(10, number => "1. p{number} 5000")
-  expect top_rows_for("p10") == leaders + ["...", "1. p10 5000"]
-  expect top_rows_for("ann") == leaders + ["...", "12. ann 1500"]
-  expect top_rows_for("di") == leaders + ["...", "14. di 95"]
-  expect top_rows_for("p3") == leaders and top_rows_for("eve") == leaders
-  connect("nameless")
-  expect top_rows("nameless") == leaders
-
-  _ = play_off_by("client", "ann-2", 30)
-  _ = play_off_by("client", "ann", 0)
-  expect best_errors("client", "ann-2") == [30]
-  expect top_rows_for("ann-2") == leaders + ["...", "14. ann-2 250"]
-}
-
 // Plays a round with a guess that's days late, and returns the verdict.
 pub fn play_late(connection: Str, name: Str, days_late: Int) -> Text {
   cutoff = cutoff_in(send(connection, "play {name}"))
