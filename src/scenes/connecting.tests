@@ -199,3 +199,17 @@ test "a shutdown doesn't wait for an idle player" {
     expect receive("ann") == "The server is shutting down. Goodbye."
   })
 }
+
+test "the lines that come after 'quit' don't run, even if they arrive with it" {
+  with_server(() => {
+    reply = write_bytes("gus", "play gus\nquit\n12:00\nregister gus\n", 1s)
+    after_welcome = reply.bytes().utf8_lossy().lines()[2..].join("\n")
+    expect reply.bytes().starts_with("Welcome to Guess the Rise.") and reply.is_closed()
+    expect after_welcome.strip_suffix("\nClear skies!") is some(rest) and is_just_a_round(rest)
+
+    connect("reader")
+    expect send("reader", "best gus") == "gus has no rounds yet."
+    expect send("reader", "login gus abc")
+      == "That name isn't registered. Type 'register' and the name to claim it."
+  })
+}

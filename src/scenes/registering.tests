@@ -81,3 +81,32 @@ test "playing under a registered name doesn't log in to it" {
     expect send("stranger", "12:00") == replies.nothing_open
   })
 }
+
+test "a newcomer is told why they can't look at their rounds, enter, log in or take a name" {
+  with_server(() => {
+    _ = register("ann")
+    connect("newcomer")
+    expect send("newcomer", "best")
+      == "Who's watching? Type 'play' and your name, as in 'play ann'."
+    expect send("newcomer", "contest")
+      == "The contest needs a login. "
+        + "Type 'register' and a name, or 'login', your name and your key."
+    expect send("newcomer", "login zed abc")
+      == "That name isn't registered. Type 'register' and the name to claim it."
+    expect send("newcomer", "login ann abc") == "That's the wrong key for that name."
+    expect send("newcomer", "login ann") == "To log in, type 'login', your name and your key."
+    expect send("newcomer", "register ann")
+      == "That name is already registered. If it's yours, log in with its key."
+  })
+}
+
+test "a registration that a full disk refuses can be tried again" {
+  with_server(() => {
+    connect("gus")
+    set_disk_fault(:full)
+    expect send("gus", "register gus") == "Sorry, this registration wasn't saved. Try again later."
+
+    set_disk_fault(:ok)
+    expect send("gus", "register gus").starts_with("You're registered and logged in as gus.")
+  })
+}

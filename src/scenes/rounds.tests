@@ -86,3 +86,14 @@ test "nothing about a round is logged" {
     expect since.log_lines() == [] and since.output() == ""
   })
 }
+
+test "a name may look like a command or a guess" {
+  with_server(() => {
+    connect("client")
+    for name in ["quit", "day", "12"] {
+      expect send("client", "play {name}").starts_with("A new satellite!")
+    }
+
+    expect send("client", "best") == "12 has no rounds yet."
+  })
+}

@@ -1,8 +1,8 @@
 // Which round or contest satellite a guess is for, and what drops it.
 import server/scenarios
 import ../replies
-import ./contest_helpers { confirmation, enter_any_guess, open_and_aim }
-import ./helpers { can_log_in, connect, register, send, with_server }
+import ./contest_helpers { confirmation, enter_any_guess, open_and_aim, with_hourly_contests }
+import ./helpers { can_log_in, connect, register, send, set_clock, with_server }
 
 with scenarios
 
@@ -101,5 +101,39 @@ test "with nothing open, a visitor who isn't logged in is only pointed at 'play'
   with_server(() => {
     connect("visitor")
     expect send("visitor", "16:15") == "There's no round to guess at. Type 'play' to start one."
+  })
+}
+
+// Ann is logged in, and has guessed these satellites of the contest that closes at 14:00. She also
+// entered the one before, so there are results. The scene is given her key.
+fn with_ann_having_guessed(numbers: [Int], scene: fn(Str)) {
+  with_hourly_contests(_ => {
+    key = register("ann")
+    set_clock("02 12:30:00")
+    enter_any_guess("ann", 4)
+    set_clock("02 13:10:00")
+    for number in numbers { enter_any_guess("ann", number) }
+    scene(key)
+  })
+}
+
+test "a satellite stays open through a mistyped time, an unknown command and every lookup" {
+  with_ann_having_guessed([1, 2, 4], _ => {
+    expect send("ann", "contest 03").starts_with("Contest satellite 3 of 5.")
+    expect send("ann", "day 10000 16:15") == "Write a time as 14:05, 14:05:30 or day 12 14:05."
+    for line in ["help", "top", "results", "best bo", "hlep"] { expect send("ann", line) != "" }
+    expect send("ann", "GUESS\t16:15").starts_with("Your guess for satellite 3 is in")
+  })
+}
+
+test "registering another name drops the open satellite, and each name has its own guesses" {
+  with_ann_having_guessed([1, 2, 3, 4], key => {
+    expect send("ann", "contest").starts_with("Contest satellite 5 of 5.")
+    _ = send("ann", "register ann-3")
+    expect send("ann", "16:15") == nothing_open
+    expect send("ann", "contest").starts_with("Contest satellite 1 of 5.")
+
+    expect can_log_in("ann", "ann", key)
+    expect send("ann", "contest").starts_with("Contest satellite 5 of 5.")
   })
 }
