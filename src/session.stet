@@ -42,8 +42,6 @@ pub spec fn Session.open_satellite(self) -> ContestPuzzle? {
   if @open is :satellite(opened) { opened } else { none }
 }
 
-pub fn Session.has_open_satellite(self) -> Bool { @open is :satellite(_) }
-
 // The reply to a guess when nothing is open.
 pub fn Session.nothing_to_guess(self) -> Text {
   if @login is none { replies.no_round } else { replies.nothing_open }
@@ -98,25 +96,39 @@ spec fn due_verdict(open: Round, guess: Guess) -> Verdict {
 // A round that has been judged. Only a guess makes one, and it has to be saved, exactly once.
 pub unique type Finished { name: Name, pub readonly verdict: Verdict } must finish
 
-// Returns none if no round is open.
-pub fn Session.guess(edit self, guess: Guess) -> Finished? {
-  // A guess always ends the round.
-  claim @open is :nothing and @name == old @name and @login == old @login
+// Where a guess goes. A round is judged at once, and a contest guess has yet to be entered.
+pub unique type Destination = nowhere | round(Finished) | contest(ContestPuzzle)
 
-  // It gets the open round's own verdict, under the player's own name.
+// This alone decides where a guess goes.
+pub fn Session.guess(edit self, guess: Guess) -> Destination {
+  // A guess always ends a round, and leaves anything else as it was.
+  claim @name == old @name and @login == old @login
+  claim if old @open is :round(_) { @open is :nothing } else { identical(self, old self) }
+
+  // It gets the open round's own verdict, under the player's own name, or goes to the open
+  // satellite.
   claim match old @open {
-    :round(open) => result is some(finished)
+    :round(open) => result is :round(finished)
       and finished.verdict == due_verdict(open, guess)
       and last Round.judge returned judged
       and finished.verdict == judged
       and old @name == finished.name
-    :nothing | :satellite(_) => result is none
+    :satellite(opened) => result is :contest(found) and found == opened
+    :nothing => result is :nowhere
   }
 
-  :round(open) = replace(edit @open, :nothing) else return none
-  name = @name else panic("a round only starts once the player has a name")
-  time = time_meant(guess, open.puzzle)
-  Finished { name, verdict: open.judge(time) }
+  match replace(edit @open, :nothing) {
+    :nothing => :nowhere
+    :round(open) => {
+      name = @name else panic("a round only starts once the player has a name")
+      time = time_meant(guess, open.puzzle)
+      :round(Finished { name, verdict: open.judge(time) })
+    }
+    :satellite(opened) => {
+      @open = :satellite(opened)  // It stays until `enter_guess` has an answer from the store.
+      :contest(opened)
+    }
+  }
 }
 
 // Waits until the round is on disk, however long that takes, and returns what to tell the player.
@@ -245,7 +257,7 @@ pub fn Session.contest(edit self, picked: SatelliteNumber?) -> Text {
         and result == replies.opening(opening)
         and if opening is :puzzle(opened) {
           @open_satellite() == opened
-        } else if (old self).has_open_satellite() {
+        } else if old @open is :satellite(_) {
           @open is :nothing
         } else {
           identical(self, old self)
@@ -258,7 +270,7 @@ pub fn Session.contest(edit self, picked: SatelliteNumber?) -> Text {
   opening = database.state().contests.opening(login, picked)
   match opening {
     :puzzle(opened) => @open = :satellite(opened)
-    :guessed(_, _) | :all_guessed => if @has_open_satellite() { @open = :nothing }
+    :guessed(_, _) | :all_guessed => if @open is :satellite(_) { @open = :nothing }
   }
 
   replies.opening(opening)
@@ -266,37 +278,35 @@ pub fn Session.contest(edit self, picked: SatelliteNumber?) -> Text {
 
 // Guesses the open contest satellite, and waits until that's on disk. If the guess can't be right,
 // or the disk fails, the satellite stays open.
-pub fn Session.enter_guess(edit self, guess: Guess) -> Text {
+pub fn Session.enter_guess(edit self, opened: ContestPuzzle, guess: Guess) -> Text {
+  proved require @open_satellite() == opened
+
   claim @name == old @name and @login == old @login
   claim @open is :nothing or identical(self, old self)
 
   // What's entered is this guess, at the open satellite, for the player who's logged in.
-  claim before Contests.enter(_, login, opened, time, _) {
-    old @login == login
-      and old @open_satellite() == opened
-      and time == time_meant(guess, opened.puzzle)
+  claim before Contests.enter(_, login, entered_for, time, _) {
+    old @login == login and entered_for == opened and time == time_meant(guess, opened.puzzle)
   }
 
   // A player's one guess is never spent on a time that can't be right.
-  claim before Contests.enter(_, _, opened, time, _) {
-    0 <= time - opened.puzzle.cutoff < 24 * 3_600
+  claim before Contests.enter(_, _, entered_for, time, _) {
+    0 <= time - entered_for.puzzle.cutoff < 24 * 3_600
   }
 
   // The puzzle alone decides whether a guess is refused as impossible. The player only hears that
   // one is in once the store has saved it.
-  claim match old @open_satellite() {
-    some(opened) if is_impossible(guess, opened.puzzle) =>
-      result == replies.impossible_guess(opened.puzzle) and identical(self, old self)
-    some(opened) => any saved_state.Database<State>.change<Entered>() returned outcome {
+  claim if is_impossible(guess, opened.puzzle) {
+    result == replies.impossible_guess(opened.puzzle) and identical(self, old self)
+  } else {
+    any saved_state.Database<State>.change<Entered>() returned outcome {
       result == replies.entered(opened, time_meant(guess, opened.puzzle), outcome)
         and Contests.enter returned outcome
     }
       or (saved_state.Database.change failed _
         and (result == replies.guess_not_saved or result == replies.guess_maybe_saved))
-    none => result == (old self).nothing_to_guess()
   }
 
-  :satellite(opened) = @open else return @nothing_to_guess()
   login = @login else panic("a satellite is only open while the player is logged in")
   time = time_meant(guess, opened.puzzle)
   if not opened.puzzle.could_rise_at(time) { return replies.impossible_guess(opened.puzzle) }

@@ -25,7 +25,7 @@ pub fn handle_connection(edit connection: listener.Connection, contest_minutes: 
     last protocol.parse returned :guess(typed) and guess == typed and has_sent_puzzle_of(visit)
   }
 
-  claim before Session.enter_guess(visit, guess) {
+  claim before Session.enter_guess(visit, _, guess) {
     last protocol.parse returned :guess(typed) and guess == typed and has_sent_satellite_of(visit)
   }
 
@@ -40,7 +40,7 @@ pub fn handle_connection(edit connection: listener.Connection, contest_minutes: 
   }
 
   // Each round that's judged is then handed to the store, even if the connection fails.
-  claim after Session.guess() returned some(_) { Session.save_round called }
+  claim after Session.guess() returned :round(_) { Session.save_round called }
 
   // The listener may end a connection, but no line that a player types does, except `quit`.
   claim if succeeds { last protocol.parse returned :quit }
@@ -108,27 +108,38 @@ pub fn handle_connection(edit connection: listener.Connection, contest_minutes: 
       continue
     }
 
-    // Earlier replies shouldn't be held back while a command waits for the disk.
-    is_entry = command is :guess(_) and visit.has_open_satellite()
-    if is_entry or command is :register(_) | :contest(_) | :results { connection.flush() }
-    if command is :best(_) and schedule.is_due() { connection.flush() }
-
+    // A command that may wait for the disk flushes first, so that earlier replies aren't held back.
     reply: Text = match command {
       :blank => continue
       :quit => return connection.send("{replies.farewell}\n")
       :help => replies.help
       :top => visit.leaders()
       :play(name) => visit.play(name)
-      :guess(guess) if is_entry => visit.enter_guess(guess)
-      :guess(guess) => match visit.guess(guess) {
-        some(finished) => "{show_and_save(edit connection, visit, finished)} {replies.play_again}"
-        none => visit.nothing_to_guess()
-      }
-      :best(name) => visit.best(name)
       :login(name, key) => visit.log_in(name, key)
-      :register(name) => visit.register(name)
-      :contest(picked) => visit.contest(picked)
-      :results => visit.results()
+      :guess(guess) => match visit.guess(guess) {
+        :nowhere => visit.nothing_to_guess()
+        :round(finished) => "{show_and_save(edit connection, visit, finished)} {replies.play_again}"
+        :contest(opened) => {
+          connection.flush()
+          visit.enter_guess(opened, guess)
+        }
+      }
+      :best(name) => {
+        if schedule.is_due() { connection.flush() }  // It only waits for a closing.
+        visit.best(name)
+      }
+      :register(name) => {
+        connection.flush()
+        visit.register(name)
+      }
+      :contest(picked) => {
+        connection.flush()
+        visit.contest(picked)
+      }
+      :results => {
+        connection.flush()
+        visit.results()
+      }
     }
 
     connection.send("{reply}\n")

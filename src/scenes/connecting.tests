@@ -1,6 +1,6 @@
 // A connection from start to end: what a client may send first, mistakes, limits and goodbyes.
-import server/scenarios { checkpoint, close, send_sigterm, wait, write_bytes }
-import ./helpers { connect, receive, register, send, times_in, with_server }
+import server/scenarios { checkpoint, close, send_sigterm, set_disk_fault, wait, write_bytes }
+import ./helpers { connect, receive, register, send, set_clock, times_in, with_server }
 
 with scenarios
 
@@ -211,5 +211,15 @@ test "the lines that come after 'quit' don't run, even if they arrive with it" {
     expect send("reader", "best gus") == "gus has no rounds yet."
     expect send("reader", "login gus abc")
       == "That name isn't registered. Type 'register' and the name to claim it."
+  })
+}
+
+test "a command that waits for a hanging disk doesn't hold back the replies before it" {
+  with_server(() => {
+    _ = register("ann")
+    set_disk_fault(:slow(10m))
+    set_clock("02 00:00:00")
+    line = each("register bo", "contest", "results")
+    expect send("ann", "hlep\n{line}") == not_a_command
   })
 }
