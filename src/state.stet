@@ -1,4 +1,6 @@
 // The saved data: each player's best rounds, the registered names and the contests.
+part state/store_rules
+
 import server/saved_state
 import server/store
 import ./accounts { Accounts, Login }
@@ -32,85 +34,6 @@ pub type State {
 pub State is store.Tables
 
 pub const database = saved_state.Database<State>.new()
-
-pub State is saved_state.Stored {
-  fn rules(before: State, after: State, edit tx: saved_state.Tx) {
-    only_improves = after.players.all_changes(before.players, (_, was, now) => match (was, now) {
-      (none, _) => true
-      (some(_), none) => false
-      (some(earlier), some(later)) => later.is_at_least_as_good_as(earlier)
-    })
-
-    kept_only_improves = tx.keeps_rule("a player's best rounds never get worse", only_improves)
-    proved require kept_only_improves
-
-    only_better_pushes_out = after.players.all_changes(before.players, (_, was, now) => {
-      match (was, now) {
-        (some(earlier), some(later)) => later.has_kept_or_beaten(earlier)
-        (_, _) => true
-      }
-    })
-
-    kept_only_better_pushes_out =
-      tx.keeps_rule("only a better round pushes one out", only_better_pushes_out)
-    proved require kept_only_better_pushes_out
-
-    nobody_drops = after.players.all_changes(before.players, (_, was, now) => match (was, now) {
-      (some(earlier), some(later)) => later.has_risen_or_stayed(earlier)
-      (_, _) => true
-    })
-
-    kept_nobody_drops =
-      tx.keeps_rule("a player's total rises, or they keep their turn among equals", nobody_drops)
-    proved require kept_nobody_drops
-
-    arrives_last = after.last_number >= before.last_number
-      and after.players.all_changes(before.players, (_, was, now) => {
-        now?.arrival() is none
-          or (was?.arrival() is not none and now?.total_score() == was?.total_score())
-          or (now?.arrival() is some(arrival)
-            and before.last_number < arrival.number <= after.last_number)
-      })
-
-    kept_arrives_last = tx.keeps_rule("a new total is the latest arrival", arrives_last)
-    proved require kept_arrives_last
-
-    // Session.save_round claims which player it is. This rule also covers the edits that its claim
-    // can't see, such as those of an `add_to_change`.
-    one_player = after.players.all_changes(before.players, (name, _, _) => {
-      after.players.all_changes(before.players, (other, _, _) => other == name)
-    })
-
-    kept_one_player = tx.keeps_rule("a change edits one player at most", one_player)
-    proved require kept_one_player
-
-    keys_stay = after.accounts.has_kept_every_key(before.accounts)
-    kept_keys_stay = tx.keeps_rule("a name's key never changes", keys_stay)
-    proved require kept_keys_stay
-
-    on_schedule = after.contests.has_kept_schedule(before.contests, tx.now)
-    kept_on_schedule = tx.keeps_rule("a contest only changes by closing on time", on_schedule)
-    proved require kept_on_schedule
-
-    guesses_stay = after.contests.has_kept_guesses(before.contests)
-    kept_guesses_stay = tx.keeps_rule("a contest guess is final", guesses_stay)
-    proved require kept_guesses_stay
-
-    entries_are_fair = after.contests.has_fair_entries(before.contests, tx.now)
-    kept_entries_are_fair =
-      tx.keeps_rule("an entry is in time, and scored by its contest's rises", entries_are_fair)
-    proved require kept_entries_are_fair
-
-    best_entries_stay = after.contests.has_kept_best_entries(before.contests)
-    kept_best_entries_stay = tx.keeps_rule("a player's best entry is kept", best_entries_stay)
-    proved require kept_best_entries_stay
-
-    // This is about every player, even in a closing that edits no rows, so it's only proved.
-    if not tx.skips_proof {
-      proved require after.contests.has_kept_best_totals(before.contests)
-    }
-  }
-}
 
 // What became of a finished round.
 pub type Recorded =
