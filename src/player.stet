@@ -16,15 +16,15 @@ fn is_name(text: Str) -> Bool {
 
 pub data PlayedRound { minutes_off: Size, at: Moment }
 
-// When a player reached their total. Arrivals are numbered from 1, since rounds can share a time
-// and a clock can be set back.
-pub data Arrival { number: Size, at: Moment }
+// A player is given a turn when they reach a new total, and equal totals are listed by turn. Turns
+// are numbered from 1, since rounds can share a time and a clock can be set back.
+pub data Turn { number: Size, at: Moment }
 
-pub type Player { pub readonly best: List<PlayedRound> = [], saved_arrival: Arrival? = none }
+pub type Player { pub readonly best: List<PlayedRound> = [], saved_turn: Turn? = none }
   claim @best.size <= rounds_kept
   claim every i in 1..@best.size { @best[i - 1].minutes_off <= @best[i].minutes_off }
 
-pub Player is store.Row
+pub Player is store.Row { saved_turn as "saved_arrival" }
 
 pub fn Player.new() -> Player { Player {} }
 
@@ -39,8 +39,8 @@ pub fn Player.place_for(self, minutes_off: Size) -> Size? {
 }
 
 // Keeps a round if it's among the best, and returns its index there. If it brings the player to a
-// new total, they arrive there with this number.
-pub fn Player.record(edit self, played: PlayedRound, number: Size) -> Size? {
+// new total, they're given the next turn.
+pub fn Player.record(edit self, played: PlayedRound, next_turn: Size) -> Size? {
   claim result == (old self).place_for(played.minutes_off)
   claim match result {
     some(place) =>
@@ -58,22 +58,22 @@ pub fn Player.record(edit self, played: PlayedRound, number: Size) -> Size? {
 
   place = try @place_for(played.minutes_off)
   earlier_total = @total_score()
-  earlier_arrival = @arrival()
+  earlier_turn = @turn()
   @best.insert(place, played)
   @best.truncate(rounds_kept)
   proof better_rounds_never_total_less(@best, old @best)
 
-  has_new_total = earlier_arrival is none or @total_score() != earlier_total
-  @saved_arrival = if has_new_total { Arrival { number, at: played.at } } else { earlier_arrival }
+  has_new_total = earlier_turn is none or @total_score() != earlier_total
+  @saved_turn = if has_new_total { Turn { number: next_turn, at: played.at } } else { earlier_turn }
   place
 }
 
 pub fn Player.total_score(self) -> Int { @best.sum(played => scoring.score(played.minutes_off)) }
 
-// Returns none if the player has no rounds. Those who were saved before arrivals were numbered come
+// Returns none if the player has no rounds. Those who were saved before turns were numbered come
 // first, in the order in which their best rounds last changed.
-pub fn Player.arrival(self) -> Arrival? {
-  @saved_arrival else Arrival { number: 0, at: try @best.map(played => played.at).max() }
+pub fn Player.turn(self) -> Turn? {
+  @saved_turn else Turn { number: 0, at: try @best.map(played => played.at).max() }
 }
 
 pub fn Player.is_at_least_as_good_as(self, other: Player) -> Bool {
@@ -99,7 +99,7 @@ proof fn better_rounds_never_total_less(later: [PlayedRound], earlier: [PlayedRo
 pub fn Player.has_risen_or_stayed(self, earlier: Player) -> Bool {
   earlier.best.is_empty()
     or @total_score() > earlier.total_score()
-    or (@total_score() == earlier.total_score() and @arrival() == earlier.arrival())
+    or (@total_score() == earlier.total_score() and @turn() == earlier.turn())
 }
 
 // Returns whether each of the earlier best rounds is still here, unless more rounds beat it now

@@ -16,9 +16,7 @@ data PlayerIndexes { rank: store.Index<(Int, Size, Moment)> }
 
 PlayerIndexes is store.Indexes<Name, Player> {
   fn add_keys(edit self, _name: Name, holder: Player) {
-    if holder.arrival() is some(arrival) {
-      @rank.add((-holder.total_score(), arrival.number, arrival.at))
-    }
+    if holder.turn() is some(turn) { @rank.add((-holder.total_score(), turn.number, turn.at)) }
   }
 }
 
@@ -26,12 +24,12 @@ pub type State {
   // A registered name has a row here even before it has rounds, which keeps its room in the table.
   players: store.Table<Name, Player, store.InMemory, PlayerIndexes> =
     store.Table(max_rows: max_players),
-  last_number: Size = 0,  // No player's arrival has a higher number.
+  last_turn: Size = 0,  // No player's turn is later than this.
   pub readonly accounts: Accounts = Accounts.new(),
   pub contests: Contests = Contests.new(),
 }
 
-pub State is store.Tables
+pub State is store.Tables { last_turn as "last_number" }
 
 pub const database = saved_state.Database<State>.new()
 
@@ -68,8 +66,8 @@ pub fn State.record(edit self, name: Name, played: PlayedRound) -> Recorded {
   if is_new and @players.size() >= max_players { return :table_full }
 
   var holder = @players.get(name) else Player.new()
-  place = holder.record(played, @last_number + 1) else return :not_among_best
-  @last_number += 1
+  place = holder.record(played, @last_turn + 1) else return :not_among_best
+  @last_turn += 1
   @players.put(name, holder)
   if is_new { :added_name } else { :kept(place) }
 }
@@ -106,7 +104,7 @@ pub spec fn State.has_same_rounds(self, earlier: State) -> Bool {
       or (earlier.players.row(name) is none
         and @players.row(name) is some(holder)
         and holder.best.is_empty()
-        and holder.arrival() is none)
+        and holder.turn() is none)
   }
 }
 

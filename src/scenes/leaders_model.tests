@@ -18,7 +18,7 @@ type LadderSteps = List<LadderStep> where it.size <= 20
 
 // A plain model of the leaders' table. It keeps every score, and lists the names in the order in
 // which they reached their totals.
-type Ladder { scores: Map<Text, List<Int>> = Map(), arrivals: List<Text> = [] }
+type Ladder { scores: Map<Text, List<Int>> = Map(), names_by_turn: List<Text> = [] }
 
 fn Ladder.total(self, name: Str) -> Int? {
   @scores.get(name).map(scores => scores.sorted().last_items(5).sum())
@@ -28,13 +28,13 @@ fn Ladder.record(edit self, name: Str, minutes_off: Size) {
   earlier_total = @total(name)
   @scores.get_or_insert(name, []).push(10_000 / (10 + minutes_off))
   if @total(name) != earlier_total {
-    @arrivals.retain(other => other != name)
-    @arrivals.push(name)
+    @names_by_turn.retain(other => other != name)
+    @names_by_turn.push(name)
   }
 }
 
 fn Ladder.top_rows(self, asker: Str) -> List<Text> {
-  totals = @arrivals.map(name => (name, @total(name) else panic("it has a round")))
+  totals = @names_by_turn.map(name => (name, @total(name) else panic("it has a round")))
   order = totals.sorted_by(((_, total)) => -total)
   rows = order.map(((name, total)) => {
     "{1 + totals.count(((_, other)) => other > total)}. {name} {total}"

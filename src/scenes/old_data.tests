@@ -12,11 +12,11 @@ import ./helpers {
 
 with scenarios
 
-// A build that didn't number arrivals saved these files. Ann and then Bo had been spot on, and then
+// A build that didn't number turns saved these files. Ann and then Bo had been spot on, and then
 // Ann had scored 0, so it listed Bo first.
-const data_before_turns = embed "../../test/before-arrivals/"
+const data_before_turns = embed "../../test/before-turns/"
 
-test "data from before arrivals were numbered opens in its old order, and keeps it" {
+test "data from before turns were numbered opens in its old order, and keeps it" {
   with_old_data(data_before_turns, () => {
     start([])
     connect("client")
@@ -46,6 +46,15 @@ test "data from before there were contests opens, and its players can register a
     log_in_again("ann", key)
     expect saved_guess("ann", 1) == "{guess}." and best_errors("ann", "cy") == [858]
     expect top_rows("ann") == ["1. cy 11", "2. bo 0", "2. ann 0"]
+  })
+}
+
+test "in data from when turns had another name, they go on from the last that was given" {
+  with_old_data(data_before_contests, () => {
+    start([])
+    connect("client")
+    _ = play_off_by("client", "abe", 20_000)
+    expect_top_before_and_after_a_restart(["1. cy 11", "2. bo 0", "2. ann 0", "2. abe 0"])
   })
 }
 

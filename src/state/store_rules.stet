@@ -21,9 +21,9 @@ pub State is saved_state.Stored {
     )
     proved require nobody_drops
 
-    arrives_last =
-      tx.keeps_rule("a new total is the latest arrival", after.has_put_new_totals_last(before))
-    proved require arrives_last
+    new_totals_go_last =
+      tx.keeps_rule("a new total gets the latest turn", after.has_put_new_totals_last(before))
+    proved require new_totals_go_last
 
     one_player =
       tx.keeps_rule("a change edits one player at most", after.has_edited_one_at_most(before))
@@ -87,10 +87,10 @@ inline fn State.has_dropped_nobody(self, earlier: State) -> Bool {
 }
 
 inline fn State.has_put_new_totals_last(self, earlier: State) -> Bool {
-  @last_number >= earlier.last_number and @players.all_changes(earlier.players, (_, was, now) => {
-    now?.arrival() is none
-      or (was?.arrival() is not none and now?.total_score() == was?.total_score())
-      or (now?.arrival() is some(arrival) and earlier.last_number < arrival.number <= @last_number)
+  @last_turn >= earlier.last_turn and @players.all_changes(earlier.players, (_, was, now) => {
+    now?.turn() is none
+      or (was?.turn() is not none and now?.total_score() == was?.total_score())
+      or (now?.turn() is some(turn) and earlier.last_turn < turn.number <= @last_turn)
   })
 }
 

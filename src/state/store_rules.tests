@@ -32,7 +32,7 @@ test "a round may only be pushed out by better ones, and not while there's room 
   expect is_allowed(state => replace_rounds_of_ann(edit state, [4, 4, 4, 4, 4]))
 }
 
-test "no change may renumber a player whose total stays, or give a new total an old number" {
+test "no change may give a new turn to a total that stays, or an old turn to a new total" {
   expect is_allowed(state => { _ = state.record("ann", missed_by(20_000)) })
   expect not is_allowed(state => {
     state.players.remove("ann")
@@ -41,7 +41,7 @@ test "no change may renumber a player whose total stays, or give a new total an 
 
   expect is_allowed(state => { _ = state.record("bo", missed_by(5)) })
   expect not is_allowed(state => {
-    state.last_number = 0
+    state.last_turn = 0
     _ = state.record("bo", missed_by(5))
   })
 }
