@@ -7,7 +7,7 @@ import ./player { Name }
 // Shows that someone has this name's key. It can't go stale, since a key never changes.
 pub type Login { pub readonly name: Name }
 
-pub type LoginRefusal = not_registered | wrong_key
+pub type LoginRefusal = unknown_name | wrong_key
 
 pub type Accounts { key_hashes: store.Table<Name, [u8; 32]> = store.Table() }
 
@@ -35,7 +35,7 @@ pub fn Accounts.register(edit self, name: Name, key: Key) -> Login? {
 pub fn Accounts.log_in(self, name: Name, key: Key) -> Login {
   claim if @has_key(name, key) { succeeds and result.name == name } else { fails }
 
-  saved = @key_hashes.get(name) else fail LoginRefusal.not_registered
+  saved = @key_hashes.get(name) else fail LoginRefusal.unknown_name
   if not sha256.constant_time_eq(saved, key.hash_for(name)) { fail LoginRefusal.wrong_key }
 
   Login { name }

@@ -7,7 +7,7 @@ test "only a name's own key logs in, and not its hash or another name's key" {
   expect accounts.register("ann", Key("boskey0123456789")) is none
 
   expect accounts.log_in("ann", Key("AnnsKey123456789")).name == "ann"
-  expect accounts.log_in("cy", Key("annskey123456789")) fails LoginRefusal.not_registered
+  expect accounts.log_in("cy", Key("annskey123456789")) fails LoginRefusal.unknown_name
 
   saved_hash = codec.hex(Key("annskey123456789").hash_for("ann"))
   wrong = each("", "annskey12345678", "annskey1234567890", "boskey0123456789", saved_hash[..])

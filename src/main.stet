@@ -26,7 +26,7 @@ claim never uses Round.judge except [Session.guess]
 claim never uses Round.into_puzzle_and_answer except [contest.random_contest]
 
 // A key is only written out in the reply to its registration.
-claim never uses Key.expose except [replies.registered, replies.maybe_registered]
+claim never uses Key.expose except [replies.registered, replies.registration_maybe_saved]
 
 // A login only comes from a key, or from a registration that's being saved.
 claim never uses Accounts.register except [Session.register]

@@ -30,21 +30,21 @@ pub fn Player.new() -> Player { Player {} }
 
 // Returns the index that a round would take among the best, or none if it isn't good enough. In a
 // tie, the earlier round stays ahead.
-pub fn Player.place_for(self, minutes_off: Size) -> Size? {
+pub fn Player.index_for(self, minutes_off: Size) -> Size? {
   claim (result is none)
     == (@best.size == rounds_kept and @best.all(kept => kept.minutes_off <= minutes_off))
 
-  place = @best.find_where(kept => kept.minutes_off > minutes_off) else @best.size
-  if place < rounds_kept { place } else { none }
+  index = @best.find_where(kept => kept.minutes_off > minutes_off) else @best.size
+  if index < rounds_kept { index } else { none }
 }
 
 // Keeps a round if it's among the best, and returns its index there. If it brings the player to a
 // new total, they're given the next turn.
 pub fn Player.record(edit self, played: PlayedRound, next_turn: Size) -> Size? {
-  claim result == (old self).place_for(played.minutes_off)
+  claim result == (old self).index_for(played.minutes_off)
   claim match result {
-    some(place) =>
-      @best == ((old @best)[..place] + [played] + (old @best)[place..]).first_items(rounds_kept)
+    some(index) =>
+      @best == ((old @best)[..index] + [played] + (old @best)[index..]).first_items(rounds_kept)
     none => @best == old @best
   }
 
@@ -56,16 +56,16 @@ pub fn Player.record(edit self, played: PlayedRound, next_turn: Size) -> Size? {
   // No round moves the player down the leaders' table.
   claim @has_risen_or_stayed(old self)
 
-  place = try @place_for(played.minutes_off)
+  index = try @index_for(played.minutes_off)
   earlier_total = @total_score()
   earlier_turn = @turn()
-  @best.insert(place, played)
+  @best.insert(index, played)
   @best.truncate(rounds_kept)
   proof better_rounds_never_total_less(@best, old @best)
 
   has_new_total = earlier_turn is none or @total_score() != earlier_total
   @saved_turn = if has_new_total { Turn { number: next_turn, at: played.at } } else { earlier_turn }
-  place
+  index
 }
 
 pub fn Player.total_score(self) -> Int { @best.sum(played => scoring.score(played.minutes_off)) }

@@ -6,9 +6,9 @@ test "the best rounds are the first five of all rounds, sorted by error" (
   var player = Player.new(), all = List<PlayedRound>()
   for index, minutes_off in errors {
     played = PlayedRound { minutes_off, at: Moment.from_seconds(index) }
-    place = player.record(played, index + 1)
+    kept_at = player.record(played, index + 1)
     all.push(played)
     expect player.best == all.sorted_by(round => round.minutes_off).first_items(5)
-    expect place == player.best.find(played)
+    expect kept_at == player.best.find(played)
   }
 }

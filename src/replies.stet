@@ -121,7 +121,7 @@ spec fn unit_and_side(verdict: Verdict) -> Str {
 pub fn recorded(outcome: Recorded) -> Text {
   match outcome {
     :added_name | :kept(0) => "That's your best round yet!"
-    :kept(place) => "That's number {place + 1} among your best rounds."
+    :kept(index) => "That's number {index + 1} among your best rounds."
     :not_among_best => "That isn't among your best {rounds_kept} rounds."
     :table_full => "The table has no room for new players, so this round wasn't saved."
   }
@@ -130,15 +130,15 @@ pub fn recorded(outcome: Recorded) -> Text {
 pub const too_many_names =
   "Your address has added too many names today, so this round wasn't saved."
 
-pub const not_saved = "Sorry, this round couldn't be saved."
-pub const maybe_saved = "Sorry, this round may not have been saved. Type 'best' to check."
+pub const round_not_saved = "Sorry, this round couldn't be saved."
+pub const round_maybe_saved = "Sorry, this round may not have been saved. Type 'best' to check."
 pub const play_again = "Type 'play' for another satellite."
 
 pub fn registered(name: Name, key: Key) -> Text {
   "You're registered and logged in as {name}. {show_key(name, key)}"
 }
 
-pub fn maybe_registered(name: Name, key: Key) -> Text {
+pub fn registration_maybe_saved(name: Name, key: Key) -> Text {
   "Sorry, this registration may not have been saved. Log in to check. {show_key(name, key)}"
 }
 
@@ -147,7 +147,7 @@ fn show_key(name: Name, key: Key) -> Text {
     + "Keep it safe, since it won't be shown again. To log in, type 'login {name}' and the key."
 }
 
-pub const not_registered = "Sorry, this registration wasn't saved. Try again later."
+pub const registration_not_saved = "Sorry, this registration wasn't saved. Try again later."
 pub const name_taken = "That name is already registered. If it's yours, log in with its key."
 pub const no_room_to_register = "The table has no room for new players, so you can't register."
 
@@ -158,7 +158,7 @@ pub fn logged_in(name: Name) -> Text { "You're logged in as {name}." }
 
 pub fn login_refusal(reason: LoginRefusal) -> Text {
   match reason {
-    :not_registered => "That name isn't registered. Type 'register' and the name to claim it."
+    :unknown_name => "That name isn't registered. Type 'register' and the name to claim it."
     :wrong_key => "That's the wrong key for that name."
   }
 }

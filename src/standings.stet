@@ -3,6 +3,7 @@ import ./player { Name }
 
 pub const leaders_shown = 10
 
+// Places count from 1, and equal totals share one.
 pub data Standing { place: Int, name: Name, total: Int }
 
 // `own` is the asker's standing, if they have one and aren't listed.

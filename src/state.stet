@@ -36,7 +36,7 @@ pub const database = saved_state.Database<State>.new()
 // What became of a finished round.
 pub type Recorded =
   | added_name         // The name is new, so the round is its best.
-  | kept(place: Size)  // The place is its index among the best rounds.
+  | kept(index: Size)  // The best of the rounds has index 0.
   | not_among_best
   | table_full
 
@@ -46,9 +46,9 @@ pub fn State.record(edit self, name: Name, played: PlayedRound) -> Recorded {
     :added_name => old @players.row(name) is none
       and @players.row(name) is some(holder)
       and holder.best == [played]
-    :kept(place) => old @players.row(name) is not none
+    :kept(index) => old @players.row(name) is not none
       and @players.row(name) is some(holder)
-      and holder.best.get(place) == played
+      and holder.best.get(index) == played
     :not_among_best => @players.row(name) is some(holder)
       and holder.best.size == rounds_kept
       and holder.best.all(kept => kept.minutes_off <= played.minutes_off)
@@ -66,10 +66,10 @@ pub fn State.record(edit self, name: Name, played: PlayedRound) -> Recorded {
   if is_new and @players.size() >= max_players { return :table_full }
 
   var holder = @players.get(name) else Player.new()
-  place = holder.record(played, @last_turn + 1) else return :not_among_best
+  index = holder.record(played, @last_turn + 1) else return :not_among_best
   @last_turn += 1
   @players.put(name, holder)
-  if is_new { :added_name } else { :kept(place) }
+  if is_new { :added_name } else { :kept(index) }
 }
 
 pub type Registration = registered(Login) | name_taken | table_full

@@ -63,7 +63,7 @@ test "a registered name takes one place in the table, with or without rounds" {
   key = Key("0123456789abcdef")
   expect state.register("ann", key) is :registered(_)
   expect state.register("bo", key) is :table_full
-  expect state.accounts.log_in("bo", key) fails :not_registered
+  expect state.accounts.log_in("bo", key) fails :unknown_name
   expect state.record("bo", missed_by(0)) == :table_full
 
   expect state.register("7", key) is :registered(_)

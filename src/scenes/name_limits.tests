@@ -50,7 +50,7 @@ test "a name that may have been saved is one of an address's 500" {
     connect("school")
     _ = play_late("school", "ann", 2)
     set_disk_fault(:error)
-    expect play_late("school", "bo", 2).contains(replies.maybe_saved)
+    expect play_late("school", "bo", 2).contains(replies.round_maybe_saved)
 
     set_disk_fault(:ok)
     wait(1m)
@@ -107,7 +107,7 @@ test "registrations share an address's 500 names, unless they're refused or sure
     expect send("school", "register ann") == replies.name_taken
 
     set_disk_fault(:full)
-    expect send("school", "register cy") == replies.not_registered
+    expect send("school", "register cy") == replies.registration_not_saved
     set_disk_fault(:error)
     expect send("school", "register di").contains("may not have been saved")
     expect send("school", "best").starts_with("The best rounds of bo:")

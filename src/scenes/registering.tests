@@ -14,7 +14,7 @@ test "a name is registered once, and its key logs in, even after a power failure
     connect("other")
     expect send("other", "register ANN") == replies.name_taken
     expect send("other", "login ann 0123456789abcdef") == replies.login_refusal(:wrong_key)
-    expect send("other", "login bo {key}") == replies.login_refusal(:not_registered)
+    expect send("other", "login bo {key}") == replies.login_refusal(:unknown_name)
     expect send("other", "best") == replies.no_name
 
     expect can_log_in("other", "ann", key.upper_ascii())
@@ -63,7 +63,7 @@ test "whatever fails, what a player is told about registering is true" {
       is_saved = can_log_in("other", "bo", key)
       expect is_saved or reply.contains("may not have been saved")
       expect (send("other", "register bo") == replies.name_taken) == is_saved
-    } else if reply == replies.not_registered {
+    } else if reply == replies.registration_not_saved {
       expect key_in(send("other", "register bo")) is not none
     }
   })

@@ -13,7 +13,7 @@ test "when the disk is full, a player still gets the verdict, and is told that i
     connect("ann")
     set_disk_fault(:full)
     verdict = play_late("ann", "ann", 2)
-    expect verdict.starts_with("It rose on") and verdict.contains(replies.not_saved)
+    expect verdict.starts_with("It rose on") and verdict.contains(replies.round_not_saved)
     expect best_errors("ann", "ann") == []
 
     set_disk_fault(:ok)
@@ -57,8 +57,8 @@ test "however the disk behaves, a guess is judged in seconds, and the news of it
       expect verdicts[index].starts_with("It rose on")
       reply = verdicts[index] + receive(connection)
       is_saved = best_errors("reader", name).has(numbers_before("minutes", reply)[0])
-      if reply.contains(replies.maybe_saved) { continue }
-      expect reply.contains(if is_saved { "your best round yet" } else { replies.not_saved })
+      if reply.contains(replies.round_maybe_saved) { continue }
+      expect reply.contains(if is_saved { "your best round yet" } else { replies.round_not_saved })
     }
   })
 }
@@ -92,7 +92,7 @@ test "whatever fails, what a player is told about saving is true" {
     saved = best_errors("reader", "ann")
     if verdict.contains("your best round yet") {
       expect saved == numbers_before("minutes", verdict) + first
-    } else if verdict.contains(replies.not_saved) {
+    } else if verdict.contains(replies.round_not_saved) {
       expect saved == first
     } else {
       expect saved.last_items(1) == first and saved.size <= 2

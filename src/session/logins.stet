@@ -20,10 +20,10 @@ pub fn Session.register(edit self, name: Name) -> Text {
     state.register(name, key)
   }) catch e {
     Log.line("can't save a registration: {e}")
-    if e.had_no_effect() { return replies.not_registered }
+    if e.had_no_effect() { return replies.registration_not_saved }
 
     hold.spend()
-    return replies.maybe_registered(name, key)
+    return replies.registration_maybe_saved(name, key)
   }
 
   match outcome {
@@ -41,8 +41,8 @@ spec fn is_refusal_to_register(reply: Str, name: Name) -> Bool {
   reply == replies.too_many_registrations
     or reply == replies.name_taken
     or reply == replies.no_room_to_register
-    or reply == replies.not_registered
-    or any random_key() returned key { reply == replies.maybe_registered(name, key) }
+    or reply == replies.registration_not_saved
+    or any random_key() returned key { reply == replies.registration_maybe_saved(name, key) }
 }
 
 pub fn Session.log_in(edit self, name: Name, key: Key) -> Text {

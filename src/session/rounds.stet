@@ -45,12 +45,12 @@ pub fn Session.save_round(self, take finished: Finished) -> Text {
       result == replies.recorded(outcome) and State.record returned outcome
     }
     or (saved_state.Database.change failed _
-      and (result == replies.not_saved or result == replies.maybe_saved))
+      and (result == replies.round_not_saved or result == replies.round_maybe_saved))
 
   // A name only counts against the address once it has been added, or may have been.
   claim rate.spend never returned true
     or saved_state.Database<State>.change<Recorded> returned :added_name
-    or result == replies.maybe_saved
+    or result == replies.round_maybe_saved
 
   Finished { name, verdict } = take finished
   is_new = not database.state().has_player(name)
@@ -67,10 +67,10 @@ pub fn Session.save_round(self, take finished: Finished) -> Text {
     state.record(name, PlayedRound { minutes_off: verdict.minutes_off, at: tx.now })
   }) catch e {
     Log.line("can't save a round: {e}")
-    if e.had_no_effect() { return replies.not_saved }
+    if e.had_no_effect() { return replies.round_not_saved }
 
     if take hold is some(held) { held.spend() }
-    return replies.maybe_saved
+    return replies.round_maybe_saved
   }
 
   if outcome is :added_name and take hold is some(held) { held.spend() }
