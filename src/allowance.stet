@@ -21,13 +21,13 @@ pub fn hold_name(source: u64) -> Hold? {
 // The hold has kept room for this, so it isn't refused.
 pub fn Hold.spend(take self) { _ = rate.spend(new_names, "{@source}", 1) }
 
-shared port Holds = OpenHolds { reserve, release }
+shared port Holds = UnspentHolds { reserve, release }
 
-default Holds = OpenHolds {}
+default Holds = UnspentHolds {}
 
-type OpenHolds { sources: Map<Int, u64> = Map(), last_id: Int = 0 }
+type UnspentHolds { sources: Map<Int, u64> = Map(), last_id: Int = 0 }
 
-fn OpenHolds.reserve(edit self, source: u64, names_left: Int) -> Int? {
+fn UnspentHolds.reserve(edit self, source: u64, names_left: Int) -> Int? {
   if @sources.count((_, holder) => holder == source) >= names_left { return none }
 
   @last_id = @last_id +% 1
@@ -35,4 +35,4 @@ fn OpenHolds.reserve(edit self, source: u64, names_left: Int) -> Int? {
   @last_id
 }
 
-fn OpenHolds.release(edit self, id: Int) { _ = @sources.swap_remove(id) }
+fn UnspentHolds.release(edit self, id: Int) { _ = @sources.swap_remove(id) }

@@ -60,6 +60,6 @@ fn Contests.guesses(self, name: Name, closes_at: Moment) -> Guesses {
   @entries.get((name, closes_at))?.guesses else [none; satellite_count]
 }
 
-spec fn Contests.saved_guess(self, login: Login, opened: ContestPuzzle) -> SkyTime? {
-  (try @entries.row((login.name, opened.closes_at))).guesses[opened.number - 1]
+spec fn Contests.saved_guess(self, login: Login, satellite: ContestPuzzle) -> SkyTime? {
+  (try @entries.row((login.name, satellite.closes_at))).guesses[satellite.number - 1]
 }

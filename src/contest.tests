@@ -11,8 +11,8 @@ fn login_of(name: Name) -> Login {
 }
 
 fn Contests.puzzle_for(self, login: Login, number: SatelliteNumber) -> ContestPuzzle {
-  :puzzle(opened) = @opening(login, number) else panic("it hasn't been guessed")
-  opened
+  :puzzle(satellite) = @look_up_satellite(login, number) else panic("it hasn't been guessed")
+  satellite
 }
 
 // Guesses a satellite of the open contest this many minutes late.

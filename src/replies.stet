@@ -2,7 +2,7 @@
 import time
 import ./accounts { LoginRefusal }
 import ./clock { SkyTime }
-import ./contest { ContestPuzzle, ContestTotal, Entered, Opening, Results }
+import ./contest { ContestPuzzle, ContestTotal, Entered, SatelliteLookup, Results }
 import ./key { Key }
 import ./player { Name, PlayedRound, max_name_size, rounds_kept }
 import ./protocol { Mistake }
@@ -37,7 +37,7 @@ pub const no_name = "Who's watching? Type 'play' and your name, as in 'play ann'
 
 pub const no_round = "There's no round to guess at. Type 'play' to start one."
 
-pub const nothing_open =
+pub const no_round_or_satellite =
   "There's nothing open to guess at. Type 'contest' for a contest satellite, or 'play' for a round."
 
 pub fn mistake(kind: Mistake) -> Text {
@@ -56,12 +56,12 @@ pub fn puzzle(puzzle: Puzzle) -> Text {
   with_sightings("A new satellite! ", puzzle)
 }
 
-fn contest_puzzle(opened: ContestPuzzle) -> Text {
-  claim lists_times_of(result, opened.puzzle)
+fn contest_puzzle(satellite: ContestPuzzle) -> Text {
+  claim lists_times_of(result, satellite.puzzle)
 
-  heading = "Contest satellite {opened.number} of {satellite_count}. "
-    + "Entries close at {show_utc(opened.closes_at)}.\n"
-  with_sightings(heading, opened.puzzle)
+  heading = "Contest satellite {satellite.number} of {satellite_count}. "
+    + "Entries close at {show_utc(satellite.closes_at)}.\n"
+  with_sightings(heading, satellite.puzzle)
 }
 
 spec fn lists_times_of(reply: Str, puzzle: Puzzle) -> Bool {
@@ -169,9 +169,9 @@ pub const no_login =
 pub const contest_unavailable =
   "Sorry, the next contest is due, but the server can't save that. Try again later."
 
-pub fn opening(found: Opening) -> Text {
+pub fn satellite_lookup(found: SatelliteLookup) -> Text {
   match found {
-    :puzzle(opened) => contest_puzzle(opened)
+    :puzzle(satellite) => contest_puzzle(satellite)
     :guessed(number, guess) => already_guessed(number, guess)
     :all_guessed => "All five of your guesses are in. Type 'results' once the contest has closed."
   }
@@ -182,13 +182,13 @@ pub fn impossible_guess(puzzle: Puzzle) -> Text {
     + "{clock.show(puzzle.cutoff)}. Your guess wasn't entered, so type another."
 }
 
-pub fn entered(opened: ContestPuzzle, guess: SkyTime, outcome: Entered) -> Text {
+pub fn entered(satellite: ContestPuzzle, guess: SkyTime, outcome: Entered) -> Text {
   match outcome {
-    :saved => "Your guess for satellite {opened.number} is in: {clock.show(guess)}. "
+    :saved => "Your guess for satellite {satellite.number} is in: {clock.show(guess)}. "
       + "Type 'contest' to go on, and 'results' once the contest has closed."
     :already_guessed(first) =>
-      "Sorry, the first guess is final. {already_guessed(opened.number, first)}"
-    :late => "Sorry, that's too late: entries closed at {show_utc(opened.closes_at)}. "
+      "Sorry, the first guess is final. {already_guessed(satellite.number, first)}"
+    :late => "Sorry, that's too late: entries closed at {show_utc(satellite.closes_at)}. "
       + "Type 'contest' for the next one."
   }
 }

@@ -17,8 +17,9 @@ import ./satellite_number { SatelliteNumber }
 import ./schedule
 import ./state { Recorded, Registration, State, database }
 
-// What a guess would be for.
-unique type Open = nothing | round(Round) | satellite(ContestPuzzle)
+// What's waiting for this player's guess. Players read that it's "open", but in the code only a
+// contest is.
+unique type Pending = nothing | round(Round) | satellite(ContestPuzzle)
 
 // `source` stands for the client's address.
 pub type Session {
@@ -26,27 +27,27 @@ pub type Session {
   contest_minutes: ContestMinutes,
   name: Name? = none,
   login: Login? = none,
-  open: Open = :nothing,
+  pending: Pending = :nothing,
 }
   claim if @login is some(login) { @name == login.name }
-  claim if @open is :round(_) { @name is not none }
-  claim if @open is :satellite(_) { @login is not none }
+  claim if @pending is :round(_) { @name is not none }
+  claim if @pending is :satellite(_) { @login is not none }
 
 pub fn Session.new(source: u64, contest_minutes: ContestMinutes) -> Session {
   Session { source, contest_minutes }
 }
 
-pub spec fn Session.open_puzzle(self) -> Puzzle? {
-  if @open is :round(open) { open.puzzle } else { none }
+pub spec fn Session.pending_puzzle(self) -> Puzzle? {
+  if @pending is :round(unjudged) { unjudged.puzzle } else { none }
 }
 
-pub spec fn Session.open_satellite(self) -> ContestPuzzle? {
-  if @open is :satellite(opened) { opened } else { none }
+pub spec fn Session.pending_satellite(self) -> ContestPuzzle? {
+  if @pending is :satellite(satellite) { satellite } else { none }
 }
 
-// The reply to a guess when nothing is open.
+// The reply to a guess when nothing is pending.
 pub fn Session.nothing_to_guess(self) -> Text {
-  if @login is none { replies.no_round } else { replies.nothing_open }
+  if @login is none { replies.no_round } else { replies.no_round_or_satellite }
 }
 
 fn time_meant(guess: Guess, puzzle: Puzzle) -> SkyTime {
@@ -62,10 +63,10 @@ fn time_meant(guess: Guess, puzzle: Puzzle) -> SkyTime {
   }
 }
 
-spec fn due_verdict(open: Round, guess: Guess) -> Verdict {
+spec fn due_verdict(unjudged: Round, guess: Guess) -> Verdict {
   match guess {
-    :exact(time) => open.verdict_on(time)
-    :after_cutoff(time_of_day) => open.verdict_on(open.puzzle.next_time_at(time_of_day))
+    :exact(time) => unjudged.verdict_on(time)
+    :after_cutoff(time_of_day) => unjudged.verdict_on(unjudged.puzzle.next_time_at(time_of_day))
   }
 }
 
@@ -76,30 +77,31 @@ pub unique type Destination = nowhere | round(Finished) | contest(ContestPuzzle)
 pub fn Session.guess(edit self, guess: Guess) -> Destination {
   // A guess always ends a round, and leaves anything else as it was.
   claim @name == old @name and @login == old @login
-  claim if old @open is :round(_) { @open is :nothing } else { identical(self, old self) }
+  claim if old @pending is :round(_) { @pending is :nothing } else { identical(self, old self) }
 
-  // It gets the open round's own verdict, under the player's own name, or goes to the open
+  // It gets the pending round's own verdict, under the player's own name, or goes to the pending
   // satellite.
-  claim match old @open {
-    :round(open) => result is :round(finished)
-      and finished.verdict == due_verdict(open, guess)
+  claim match old @pending {
+    :round(unjudged) => result is :round(finished)
+      and finished.verdict == due_verdict(unjudged, guess)
       and last Round.judge returned judged
       and finished.verdict == judged
       and old @name == finished.name
-    :satellite(opened) => result is :contest(found) and found == opened
+    :satellite(satellite) => result is :contest(found) and found == satellite
     :nothing => result is :nowhere
   }
 
-  match replace(edit @open, :nothing) {
+  match replace(edit @pending, :nothing) {
     :nothing => :nowhere
-    :round(open) => {
+    :round(unjudged) => {
       name = @name else panic("a round only starts once the player has a name")
-      time = time_meant(guess, open.puzzle)
-      :round(Finished { name, verdict: open.judge(time) })
+      time = time_meant(guess, unjudged.puzzle)
+      :round(Finished { name, verdict: unjudged.judge(time) })
     }
-    :satellite(opened) => {
-      @open = :satellite(opened)  // It stays until `enter_guess` has an answer from the store.
-      :contest(opened)
+    :satellite(satellite) => {
+      // It stays until `enter_guess` has an answer from the store.
+      @pending = :satellite(satellite)
+      :contest(satellite)
     }
   }
 }

@@ -51,7 +51,7 @@ pub fn handle_connection(edit connection: listener.Connection, contest_minutes: 
       or is_line(bytes, replies.help)
       or is_line(bytes, replies.farewell)
       or is_line(bytes, replies.no_round)
-      or is_line(bytes, replies.nothing_open)
+      or is_line(bytes, replies.no_round_or_satellite)
       or (last replies.mistake returned reply and is_line(bytes, reply))
       or (last Session.leaders returned reply and is_line(bytes, reply))
       or (last Session.play returned reply and is_line(bytes, reply))
@@ -119,9 +119,9 @@ pub fn handle_connection(edit connection: listener.Connection, contest_minutes: 
       :guess(guess) => match visit.guess(guess) {
         :nowhere => visit.nothing_to_guess()
         :round(finished) => "{show_and_save(edit connection, visit, finished)} {replies.play_again}"
-        :contest(opened) => {
+        :contest(satellite) => {
           connection.flush()
-          visit.enter_guess(opened, guess)
+          visit.enter_guess(satellite, guess)
         }
       }
       :best(name) => {
@@ -183,7 +183,7 @@ inline fn show_and_save(
 }
 
 spec fn has_sent_puzzle_of(visit: Session) -> Bool {
-  if visit.open_puzzle() is some(puzzle) {
+  if visit.pending_puzzle() is some(puzzle) {
     last Session.play returned reply
       and reply == replies.puzzle(puzzle)
       and any listener.Connection.send(_, bytes) returned _ { is_line(bytes, reply) }
@@ -192,13 +192,13 @@ spec fn has_sent_puzzle_of(visit: Session) -> Bool {
   }
 }
 
-// An open satellite has been sent, and `contest` hasn't told the player about any other since.
+// A pending satellite has been sent, and `contest` hasn't told the player about any other since.
 spec fn has_sent_satellite_of(visit: Session) -> Bool {
-  if visit.open_satellite() is some(opened) {
-    last Contests.opening returned told
-      and told == :puzzle(opened)
+  if visit.pending_satellite() is some(satellite) {
+    last Contests.look_up_satellite returned told
+      and told == :puzzle(satellite)
       and any listener.Connection.send(_, bytes) returned _ {
-        is_line(bytes, replies.opening(told))
+        is_line(bytes, replies.satellite_lookup(told))
       }
   } else {
     true

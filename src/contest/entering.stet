@@ -7,17 +7,20 @@ pub type Entered = saved | already_guessed(SkyTime) | late
 pub fn Contests.enter(
   edit self,
   login: Login,
-  opened: ContestPuzzle,
+  satellite: ContestPuzzle,
   guess: SkyTime,
   now: Moment,
 ) -> Entered {
   // The outcome is settled by the time and by any earlier guess, and so not by the answer.
   claim (result is :late)
-    == not (old @open is some(open) and open.closes_at == opened.closes_at and now < open.closes_at)
+    == not (old @open is some(open)
+      and open.closes_at == satellite.closes_at
+      and now < open.closes_at)
   claim match result {
-    :saved => (old self).saved_guess(login, opened) is none and @saved_guess(login, opened) == guess
+    :saved =>
+      (old self).saved_guess(login, satellite) is none and @saved_guess(login, satellite) == guess
     :already_guessed(first) =>
-      (old self).saved_guess(login, opened) == first and identical(self, old self)
+      (old self).saved_guess(login, satellite) == first and identical(self, old self)
     :late => identical(self, old self)
   }
 
@@ -26,21 +29,21 @@ pub fn Contests.enter(
     if key.0 != login.name { @entries.row(key) == old @entries.row(key) }
   }
 
-  claim if result is :saved and @entries.row((login.name, opened.closes_at)) is some(entry) {
+  claim if result is :saved and @entries.row((login.name, satellite.closes_at)) is some(entry) {
     every i in 0..satellite_count {
-      i == opened.number - 1
-        or entry.guesses[i] == (old self).guesses(login.name, opened.closes_at)[i]
+      i == satellite.number - 1
+        or entry.guesses[i] == (old self).guesses(login.name, satellite.closes_at)[i]
     }
   }
 
   contest = @open else return :late
-  if contest.closes_at != opened.closes_at or now >= contest.closes_at { return :late }
+  if contest.closes_at != satellite.closes_at or now >= contest.closes_at { return :late }
 
   var guesses = @guesses(login.name, contest.closes_at)
-  if guesses[opened.number - 1] is some(first) { return :already_guessed(first) }
+  if guesses[satellite.number - 1] is some(first) { return :already_guessed(first) }
 
   @forget_old_entries(login.name)
-  guesses[opened.number - 1] = guess
+  guesses[satellite.number - 1] = guess
   @guess_count += 1
   entry = Entry { guesses, total: total_score(guesses, contest.rises), turn: @guess_count }
   @entries.put((login.name, contest.closes_at), entry)

@@ -9,5 +9,5 @@ test "a guess is in time until the last moment, and never passes to the next con
 
   contests.keep_schedule(at("2027-03-02T00:00:00Z"), 1_440)
   expect contests.enter(ann, second, 7, at("2027-03-01T23:00:00Z")) == :late
-  expect contests.opening(ann, each(1, 2)) is :puzzle(_)
+  expect contests.look_up_satellite(ann, each(1, 2)) is :puzzle(_)
 }

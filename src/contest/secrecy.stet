@@ -3,7 +3,7 @@ part of contest
 
 // The open contest's answers, and the totals that come from them, make no difference to which
 // satellite a player is shown.
-pub proof fn opening_ignores_the_answers(
+pub proof fn satellite_lookup_ignores_the_answers(
   one: Contests,
   other: Contests,
   login: Login,
@@ -14,7 +14,7 @@ pub proof fn opening_ignores_the_answers(
       and a.closes_at == b.closes_at
       and a.puzzles == b.puzzles
       and one.guesses(login.name, a.closes_at) == other.guesses(login.name, b.closes_at) {
-    one.opening(login, picked) == other.opening(login, picked)
+    one.look_up_satellite(login, picked) == other.look_up_satellite(login, picked)
   }
 }
 

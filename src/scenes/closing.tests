@@ -50,7 +50,7 @@ test "a player who's told that they're late finds the contest closed, whatever t
     _ = send("ann", "contest")
     set_clock("02 00:00:00")
     expect send("ann", "12:00").contains("too late: entries closed at 2027-03-02 00:00 UTC.")
-    expect send("ann", "12:00") == replies.nothing_open
+    expect send("ann", "12:00") == replies.no_round_or_satellite
 
     power_loss()
     set_clock("01 23:00:00")

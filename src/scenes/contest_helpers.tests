@@ -17,12 +17,12 @@ pub fn start_with_contest_minutes(minutes: Int) {
 
 pub fn is_in(reply: Str) -> Bool { reply.starts_with("Your guess for satellite ") }
 
-// Opens a satellite, and returns the time that's this many hours after its cutoff.
-pub fn open_and_aim(connection: Str, line: Str, hours: Int) -> Text {
+// Asks for a satellite, and returns the time that's this many hours after its cutoff.
+pub fn pick_and_aim(connection: Str, line: Str, hours: Int) -> Text {
   clock.show(cutoff_in(send(connection, line)) + 3_600 * hours)
 }
 
-// Returns the saved guess for a satellite, and otherwise opens it.
+// Returns the saved guess for a satellite, and otherwise leaves it pending.
 pub fn saved_guess(connection: Str, number: Int) -> Text? {
   reply = send(connection, "contest {number}")
   copy try reply.strip_prefix("You've already guessed satellite {number}: ")
@@ -33,9 +33,10 @@ pub fn save_as_an_earlier_build(name: Name, key: Str, number: SatelliteNumber, g
   main_host().run_function(() => {
     with saved_state.Store = database.open_in("data") {
       login = database.state().accounts.log_in(name, Key(key))
-      :puzzle(opened) = database.state().contests.opening(login, number) else panic("it's guessed")
+      :puzzle(satellite) =
+        database.state().contests.look_up_satellite(login, number) else panic("it's guessed")
       outcome = database.change(rules.no_caller(), (state, tx) => {
-        state.contests.enter(login, opened, guess, tx.now)
+        state.contests.enter(login, satellite, guess, tx.now)
       })
 
       expect outcome == :saved

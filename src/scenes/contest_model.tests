@@ -27,7 +27,7 @@ table Aim   | seconds_after_cutoff: Int {
 
 type Step =
   | log_in(Seat, Entrant)
-  | open(Seat, Number?)
+  | pick(Seat, Number?)
   | guess(Seat, Aim, has_day: Bool)
   | move_clock(ClockStep)
   | restart(is_hourly: Bool)
@@ -35,8 +35,8 @@ type Step =
 type Steps = List<Step> where it.size <= 24
 
 data SavedGuess { closes_at: Int, entrant: Entrant, number: Number, time: SkyTime }
-data Opened { closes_at: Int, number: Number, cutoff: SkyTime }
-data Visit { entrant: Entrant, opened: Opened? = none }
+data Pending { closes_at: Int, number: Number, cutoff: SkyTime }
+data Visit { entrant: Entrant, pending: Pending? = none }
 
 // Real times are in seconds.
 type Model {
@@ -64,10 +64,12 @@ fn Model.log_in(edit self, seat: Seat, entrant: Entrant) {
   @visits[Int(seat)] = Visit { entrant }
 }
 
-fn Model.open(edit self, seat: Seat, picked: Number?) {
+fn Model.pick(edit self, seat: Seat, picked: Number?) {
   entrant = @visits[Int(seat)].entrant
   reply = send(seat.name, if picked is some(number) { "contest {number}" } else { "contest" })
-  @visits[Int(seat)].opened = none  // Whatever the reply is about, no earlier satellite stays open.
+
+  // Whatever the reply is about, no earlier satellite stays pending.
+  @visits[Int(seat)].pending = none
   unguessed = [1, 2, 3, 4, 5].filter(number => @saved(entrant, number) is none)
   if picked is none and unguessed.is_empty() {
     expect reply.starts_with("All five of your guesses are in.")
@@ -82,13 +84,13 @@ fn Model.open(edit self, seat: Seat, picked: Number?) {
 
   expect reply.starts_with("Contest satellite {number} of 5. Entries close at {utc(@closes_at)}.")
   expect @puzzles.get_or_insert((@closes_at, number), reply) == reply
-  @visits[Int(seat)].opened = Opened { closes_at: @closes_at, number, cutoff: cutoff_in(reply) }
+  @visits[Int(seat)].pending = Pending { closes_at: @closes_at, number, cutoff: cutoff_in(reply) }
 }
 
 fn Model.guess(edit self, seat: Seat, aim: Aim, has_day: Bool) {
   entrant = @visits[Int(seat)].entrant
-  Opened { closes_at, number, cutoff } = @visits[Int(seat)].opened else {
-    expect send(seat.name, "12:00") == replies.nothing_open
+  Pending { closes_at, number, cutoff } = @visits[Int(seat)].pending else {
+    expect send(seat.name, "12:00") == replies.no_round_or_satellite
     return
   }
 
@@ -100,7 +102,7 @@ fn Model.guess(edit self, seat: Seat, aim: Aim, has_day: Bool) {
   }
 
   guess = cutoff + aim.seconds_after_cutoff.floor_mod(86_400)
-  @visits[Int(seat)].opened = none
+  @visits[Int(seat)].pending = none
   if closes_at != @closes_at {
     expect reply.starts_with("Sorry, that's too late")
   } else if @saved(entrant, number) is some(first) {
@@ -208,26 +210,26 @@ test "whatever is guessed, and whatever the clock does, contests agree with a pl
     // connections have the last one's first satellite open.
     for entrant in 0..11 {
       model.log_in(:left, entrant)
-      model.open(:left, none)
+      model.pick(:left, none)
       for index in [3 + entrant % 3, entrant % 3] {
         model.guess(:left, Aim.all[index], has_day: true)
       }
     }
 
     // Each run also has a look back at a saved guess while another satellite is open.
-    for number in [2, 1] { model.open(:left, number) }
+    for number in [2, 1] { model.pick(:left, number) }
     model.guess(:left, :near, has_day: false)
 
     for seat in Seat.all {
       model.log_in(seat, 11)
-      model.open(seat, none)
+      model.pick(seat, none)
     }
 
     // Each run ends with a closing, so that no guess goes unchecked.
     for step in steps + [Step.move_clock(:ahead_a_lot)] {
       match step {
         :log_in(seat, entrant) => model.log_in(seat, entrant)
-        :open(seat, picked) => model.open(seat, picked)
+        :pick(seat, picked) => model.pick(seat, picked)
         :guess(seat, aim, has_day) => model.guess(seat, aim, has_day)
         :move_clock(by) => model.move_clock(by)
         :restart(is_hourly) => model.restart(is_hourly)

@@ -4,7 +4,7 @@ import server/scenarios { kill, power_loss, set_disk_fault, wait }
 import ../clock
 import ../replies
 import ./contest_helpers {
-  all_puzzles, closing_time, enter_any_guess, is_in, open_and_aim, saved_guess,
+  all_puzzles, closing_time, enter_any_guess, is_in, pick_and_aim, saved_guess,
   start_with_contest_minutes, with_hourly_contests,
 }
 import ./helpers {
@@ -63,7 +63,7 @@ test "'contest' opens the first satellite that hasn't been guessed, until all fi
     expect send("ann", clock.show(cutoff + 600).last_bytes(8))
       == "Your guess for satellite 2 is in: {clock.show(cutoff + 600)}. "
         + "Type 'contest' to go on, and 'results' once the contest has closed."
-    expect send("ann", "12:00") == replies.nothing_open
+    expect send("ann", "12:00") == replies.no_round_or_satellite
 
     guesses = [1, 3, 4, 5].map(number => {
       puzzle = send("ann", "contest")
@@ -101,14 +101,14 @@ test "of the guesses that a player's connections send at once, just the one that
 test "a guess that the disk fails to save can be typed again" {
   with_server(() => {
     _ = register("ann")
-    lost = open_and_aim("ann", "contest", 1)
-    retyped = open_and_aim("ann", "contest", 2)
+    lost = pick_and_aim("ann", "contest", 1)
+    retyped = pick_and_aim("ann", "contest", 2)
     set_disk_fault(:full)
     expect send("ann", lost) == replies.guess_not_saved
     set_disk_fault(:ok)
     expect is_in(send("ann", retyped)) and saved_guess("ann", 1) == "{retyped}."
 
-    unsure = open_and_aim("ann", "contest", 3)
+    unsure = pick_and_aim("ann", "contest", 3)
     set_disk_fault(:error)
     expect send("ann", unsure) == replies.guess_maybe_saved
     set_disk_fault(:ok)
@@ -137,7 +137,7 @@ test "whatever fails, what two connections are told about their guesses is true"
     connect("other")
     expect can_log_in("other", "ann", key)
     connections = ["ann", "other"]
-    guesses = [open_and_aim("ann", "contest", 7), open_and_aim("other", "contest", 8)]
+    guesses = [pick_and_aim("ann", "contest", 7), pick_and_aim("other", "contest", 8)]
     answers = simulate(() => tasks.map_index(2, index => send(connections[index], guesses[index])))
 
     log_in_again("ann", key)

@@ -2,7 +2,7 @@
 import server/scenarios { move_clock, start }
 import ../clock
 import ./contest_helpers {
-  fix_next_contest, is_in, move_on_to_next_contest, open_and_aim, saved_guess, standings_in,
+  fix_next_contest, is_in, move_on_to_next_contest, pick_and_aim, saved_guess, standings_in,
   start_with_contest_minutes,
 }
 import ./helpers {
@@ -39,7 +39,7 @@ test "data from before there were contests opens, and its players can register a
   with_old_data(data_before_contests, () => {
     start([])
     key = register("ann")
-    guess = open_and_aim("ann", "contest", 1)
+    guess = pick_and_aim("ann", "contest", 1)
     expect is_in(send("ann", guess))
 
     start([])

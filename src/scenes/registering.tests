@@ -78,7 +78,7 @@ test "playing under a registered name doesn't log in to it" {
     expect send("stranger", "contest") == replies.no_login
 
     expect can_log_in("stranger", "ann", key.upper_ascii())
-    expect send("stranger", "12:00") == replies.nothing_open
+    expect send("stranger", "12:00") == replies.no_round_or_satellite
   })
 }
 

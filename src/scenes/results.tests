@@ -4,7 +4,7 @@ import server/scenarios { send_sigterm, set_disk_fault, start, wait }
 import ../clock
 import ../replies
 import ./contest_helpers {
-  closing_time, enter_with_a_total_of_0, is_in, move_on_to_next_contest, open_and_aim, standings_in,
+  closing_time, enter_with_a_total_of_0, is_in, move_on_to_next_contest, pick_and_aim, standings_in,
   with_hourly_contests,
 }
 import ./helpers { connect, log_in_again, register, send, set_clock, times_in, with_server }
@@ -133,9 +133,9 @@ test "a guess that's still being saved at the closing time is in the first resul
 test "whatever fails as a contest closes, its results are final, and count each guess that's in" {
   with_server(() => {
     key = register("ann")
-    first = open_and_aim("ann", "contest", 1)
+    first = pick_and_aim("ann", "contest", 1)
     _ = send("ann", first)
-    second = open_and_aim("ann", "contest", 2)
+    second = pick_and_aim("ann", "contest", 2)
     (answer, results) = simulate(() => {
       answer = send("ann", second)
       set_clock("02 00:00:00")

@@ -1,7 +1,7 @@
 // Which round or contest satellite a guess is for, and what drops it.
 import server/scenarios
 import ../replies
-import ./contest_helpers { confirmation, enter_any_guess, open_and_aim, with_hourly_contests }
+import ./contest_helpers { confirmation, enter_any_guess, pick_and_aim, with_hourly_contests }
 import ./helpers { can_log_in, connect, register, send, set_clock, with_server }
 
 with scenarios
@@ -19,7 +19,7 @@ test "a guess is for whatever was opened last, and logging in drops that" {
     for line in ["login ann {key}", "register bo"] {
       _ = send("ann", "contest 2")
       _ = send("ann", line)
-      expect send("ann", "12:00") == replies.nothing_open
+      expect send("ann", "12:00") == replies.no_round_or_satellite
     }
   })
 }
@@ -39,7 +39,7 @@ test "being told that all five are in drops the open satellite, but not an open 
       expect send(connection, "contest").starts_with("All five of your guesses are in.")
     }
 
-    expect send("other", "13:00") == replies.nothing_open
+    expect send("other", "13:00") == replies.no_round_or_satellite
     expect send("ann", "13:00").starts_with("It rose on")
   })
 }
@@ -55,27 +55,27 @@ test "logging in drops the open round, and a refusal leaves it" {
     for line in ["login ann {key}", "register bo"] {
       _ = send("ann", "play")
       _ = send("ann", line)
-      expect send("ann", "12:00") == replies.nothing_open
+      expect send("ann", "12:00") == replies.no_round_or_satellite
     }
   })
 }
 
-const nothing_open =
+const nothing_to_guess =
   "There's nothing open to guess at. Type 'contest' for a contest satellite, or 'play' for a round."
 
 test "looking back at a saved guess drops the open satellite" {
   with_server(() => {
     _ = register("ann")
-    saved = open_and_aim("ann", "contest 4", 0)
+    saved = pick_and_aim("ann", "contest 4", 0)
     expect send("ann", saved) == confirmation(4, saved)
 
     _ = send("ann", "contest 1")
     expect send("ann", "contest 4") == "You've already guessed satellite 4: {saved}."
-    expect send("ann", "16:15") == nothing_open
+    expect send("ann", "16:15") == nothing_to_guess
 
     expect send("ann", "contest").starts_with("Contest satellite 1 of 5.")
     expect send("ann", "16:15").starts_with("Your guess for satellite 1 is in")
-    expect send("ann", "16:15") == nothing_open
+    expect send("ann", "16:15") == nothing_to_guess
   })
 }
 
@@ -130,7 +130,7 @@ test "registering another name drops the open satellite, and each name has its o
   with_ann_having_guessed([1, 2, 3, 4], key => {
     expect send("ann", "contest").starts_with("Contest satellite 5 of 5.")
     _ = send("ann", "register ann-3")
-    expect send("ann", "16:15") == nothing_open
+    expect send("ann", "16:15") == nothing_to_guess
     expect send("ann", "contest").starts_with("Contest satellite 1 of 5.")
 
     expect can_log_in("ann", "ann", key)

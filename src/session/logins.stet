@@ -57,10 +57,12 @@ pub fn Session.log_in(edit self, name: Name, key: Key) -> Text {
   replies.logged_in(name)
 }
 
-spec fn Session.is_fresh_from(self, login: Login) -> Bool { @login == login and @open is :nothing }
+spec fn Session.is_fresh_from(self, login: Login) -> Bool {
+  @login == login and @pending is :nothing
+}
 
 fn Session.switch_to(edit self, login: Login) {
   @name = login.name
   @login = login
-  @open = :nothing
+  @pending = :nothing
 }

@@ -3,7 +3,7 @@ part of session
 
 pub fn Session.best(self, asked_for: Name?) -> Text {
   // The reply comes from that name's saved rounds and closed contests alone, so it says nothing
-  // about an open round or the open contest.
+  // about a pending round or the open contest.
   claim match asked_for else @name {
     some(name) => any State.best_rounds(_, looked_up) returned rounds {
       any Contests.best_total(_, entrant) returned total {

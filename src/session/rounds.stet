@@ -1,15 +1,15 @@
 // Starts a round from `play`, and saves it once it has been judged.
 part of session
 
-// Starts a round, and drops whatever is still open. Playing under another name logs out.
+// Starts a round, and drops whatever is still pending. Playing under another name logs out.
 pub fn Session.play(edit self, new_name: Name?) -> Text {
   claim @name == (new_name else old @name)
   claim @login == if @name == old @name { old @login } else { none }
 
-  // The round that's left open is a new one, and it's the one that the player is shown.
-  claim match @open {
-    :round(open) => result == replies.puzzle(open.puzzle)
-      and any round.random_round() returned drawn { identical(open, drawn) }
+  // The round that's left pending is a new one, and it's the one that the player is shown.
+  claim match @pending {
+    :round(unjudged) => result == replies.puzzle(unjudged.puzzle)
+      and any round.random_round() returned drawn { identical(unjudged, drawn) }
     :nothing => result == replies.no_name and @name is none
     :satellite(_) => false
   }
@@ -23,7 +23,7 @@ pub fn Session.play(edit self, new_name: Name?) -> Text {
 
   new_round = round.random_round()
   reply = replies.puzzle(new_round.puzzle)
-  @open = :round(new_round)
+  @pending = :round(new_round)
   reply
 }
 
