@@ -20,34 +20,43 @@ None.
 14. My best contest total is one that I really scored, in the contest that it names. It never falls, and only a higher total of mine replaces it.
 
 ## Other rules
-- An orbit is a circle around a planet with the Earth's size, mass and spin. Its period is 95 to 180 minutes, and its inclination 25° to 100°. The observer's latitude, north or south, is at most the inclination, and at most 65°.
+**Rounds**
+- An orbit is a circle around a planet with the Earth's size, mass and spin. Its period is 95 to 180 minutes, and its inclination 25° to 100°. The observer's latitude, north or south, is at most the inclination, and at most 65°. Each element is drawn evenly over its range.
 - A rise is the first whole second at which the satellite is above a flat horizon, by day or night. A rise right at the cutoff is the answer.
-- The cutoff is a whole minute on one of days 8 to 365. A guess may start with the word `guess`. Its day is from 1 to 9999, and any other makes it a mistyped time.
-- Sightings are exact to the second, and working out the orbit from them is fair play. In a round from `play`, the true rise is shown once the guess is in.
+- The cutoff is a whole minute on one of days 8 to 365. Working out the orbit from the sightings is fair play.
 - Rounds are unlimited, and free to skip.
-- A mistyped time isn't a guess. Starting another round or disconnecting drops the open round, with no score and no answer shown.
-- A name has 1 to 20 letters (a to z), digits, `-` or `_`. Case is ignored in names, keys and commands.
-- Anyone may `play` under any name, even a registered one, and `results` then shows that name's guesses.
 - Between equal rounds, the earlier stays ahead. Dates are in UTC.
-- Among equal totals, whoever reached that total first is listed first, whatever the clock says. A round that leaves a total as it was leaves the order as it was, even if it's kept among the best. Players who were saved before the server kept track of that, and whose totals haven't changed since, come first among their equals, in the order that they had then.
-- `top` lists ten players at most. If the connection's name has rounds and isn't among them, a line of `...` and that player's own row follow. It stays quick with a full table, wherever the asker stands.
-- The table holds 100,000 players, and one address may add 500 names a day, counted since the server started. A name counts while it's being saved, and afterward only if it was added or may have been. Past either limit, or if the disk fails, a round is still scored, and the player is told that it wasn't saved, or may not have been.
-- Each registration is one of its address's 500 names, even if the name has rounds. A registered name is one of the 100,000 players, so its first round counts toward neither limit. Past either limit, a registration is refused.
-- A registration that may not have been saved shows its key, but doesn't log in.
-- Logging in drops the open round or contest satellite. `play` with no name, or with the login's own, stays logged in.
-- A refused `register`, `login` or `contest` leaves the open round or contest satellite open. A `contest` that only gives a saved guess, or says that all five are in, drops an open contest satellite, but not a round from `play`.
-- A contest guess ends the open satellite if it's taken, late or not the first. If the disk fails, the satellite stays open, so the guess can be typed again.
-- The refusal of a guess outside the 24 hours comes before any other reply to it, even once the contest has closed or while the disk hangs. Such a guess that an earlier build saved stays, and is scored like any other.
-- A time that's typed with nothing open is answered with a pointer to `play`, and to `contest` too if the player is logged in.
-- A contest guess is late if its turn to be saved comes at or after the closing time.
-- The first contest opens when the server starts. Each closes at the first closing time after it opened, so none are held while the server is stopped. Nothing ends one early.
+- A round is saved even if the player has left. Its verdict is sent first, and the line about the save follows. While the disk hangs, that line and the connection's later commands wait, for as long as it takes.
+
+**Guesses**
+- A guess may start with the word `guess`. Its day is from 1 to 9999, and any other makes it a mistyped time, which isn't a guess.
+- One round or contest satellite at most is pending, and a guess goes to that. With none, the reply points to `play`, and to `contest` too if the player is logged in.
+- Starting a round, being shown a satellite, logging in or disconnecting drops what's pending, with no score and no answer shown. A refused command drops nothing. A `contest` that only gives a saved guess, or says that all five are in, drops a satellite but not a round.
+- A contest guess ends its satellite if it's taken, late or not the first. It's late if it comes to be saved at or after the closing time. If the disk fails, the satellite stays pending, so the guess can be typed again.
+- The refusal of a contest guess outside the 24 hours comes before any other reply to it, even once the contest has closed or while the disk hangs. Such a guess that an earlier build saved is scored like any other.
+
+**Names**
+- A name has 1 to 20 letters (a to z), digits, `-` or `_`, and a key has 16 letters and digits. Case is ignored in names, keys and commands.
+- `results` shows the guesses of the connection's name, even without a login. `play` with no name, or with the login's own, stays logged in.
+- An address's 500 names a day are counted since the server started. A name counts while it's being saved, and afterward only if it was added or may have been.
+- Each registration is one of its address's 500 names, even if the name has rounds. A registered name is one of the 100,000 players, so its first round counts toward neither limit.
+- Past either limit, or if the disk fails, the player is told that the round or the registration wasn't saved, or may not have been. A registration that may not have been saved shows its key, but doesn't log in.
+
+**The leaders**
+- Turns go by the order of the rounds, whatever the clock says. A round that leaves a total as it was leaves its turn too, even if it's kept among the best. Players who were saved before there were turns, and whose totals haven't changed since, come first among their equals, in the order that they had then.
+- `top` and `results` list ten rows at most. The asker's own row, if they have one and it isn't among them, follows a line of `...`. Both stay quick with a full table, wherever the asker stands.
+
+**Contests**
+- The first contest opens when the server starts. Each closes at the first closing time after it opened, so none are held while the server is stopped.
 - A contest is only closed once that's saved. If the disk fails at the closing time, `contest` and `results` say so, and no guess is taken, until it works again. If it hangs, they wait.
-- Among equal totals in a contest, whoever's last guess was saved first is listed first, even if that guess scored nothing.
-- The best contest total is the player's highest in any closed contest that they have a guess in, even if it's 0, and between equal totals the earlier contest stays. It's kept for good, unless an earlier build is run on the data, and anyone may see it. A contest only counts once it has closed, so a player whose only guesses are in the open one has none yet.
-- In data from before there were best contest totals, the contest that `results` showed counts, and so does an earlier one if the player's entry in it was still saved.
+- A last guess sets its player's turn among equals even if it scored nothing.
+- A best contest total may be 0. In data from before there were any, the contest that `results` showed counts, and so does an earlier one if the player's entry in it was still saved.
 - If a player has a guess in a contest that's due to close, `best` for that player waits for the closing to be saved, but for a second at most. If the disk fails or hangs, it then answers without that contest.
-- A verdict is sent before its round is saved, and the round is saved even if the player has left. The line about the save follows, so while the disk hangs, that line and the connection's later commands wait, for as long as it takes.
+
+**Connections and hosting**
 - The server takes as many connections as fit in half of its memory, at 160 KB each, and in three quarters of its file descriptors. A newcomer is then told that it's full, unless there's a connection to drop that has sent nothing. A blank line, a byte order mark or an option request counts as something.
-- A connection is closed after 30 minutes of silence, a minute of not reading a reply that's held up, or a line of over 1,024 bytes. An unknown command never closes it, even as its first line. Blank lines are ignored. So is a last line with no line ending, since it may be a guess that was cut short.
+- A connection is closed after a minute of not reading a reply that's held up. No mistake closes it, even in its first line, and nothing that follows `quit` runs.
+- Blank lines are ignored. So is a last line with no line ending, since it may be a guess that was cut short.
 - Before its first line, a connection may send UTF-8 byte order marks and telnet's three-byte option requests (255, one of 251 to 254, and the option), in any order. They're ignored and never answered, and don't count toward the line's length. Later on, they're part of a line.
 - A connection that begins as a web browser's does, with HTTP, TLS or STUN, is closed, and none of its lines runs.
+- Only its owner can read the data folder. A server that can't listen on its address exits with status 1.
