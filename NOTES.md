@@ -55,7 +55,7 @@ None.
 
 **Connections and hosting**
 - The server takes as many connections as fit in half of its memory, at 160 KB each, and in three quarters of its file descriptors. A newcomer is then told that it's full, unless there's a connection to drop that has sent nothing. A blank line, a byte order mark or an option request counts as something.
-- A connection is closed after a minute of not reading a reply that's held up. No mistake closes it, even in its first line, and nothing that follows `quit` runs.
+- A connection is closed after a minute of not reading a reply that's held up. An unknown command never closes it, even as its first line, and nothing that follows `quit` runs.
 - Blank lines are ignored. So is a last line with no line ending, since it may be a guess that was cut short.
 - Before its first line, a connection may send UTF-8 byte order marks and telnet's three-byte option requests (255, one of 251 to 254, and the option), in any order. They're ignored and never answered, and don't count toward the line's length. Later on, they're part of a line.
 - A connection that begins as a web browser's does, with HTTP, TLS or STUN, is closed, and none of its lines runs.

@@ -86,7 +86,7 @@ If you play:
 - **The server hangs up** after 30 minutes of silence, or a line of over 1,024 bytes.
 
 If you host:
-- **Idle clients can fill the server.** Each only has to send a blank line every half hour. Newcomers are then told that it's full, and may miss a contest.
+- **Idle clients can fill the server.** Each only has to send a blank line now and then. Newcomers are then told that it's full, and may miss a contest.
 - **A clock that's briefly far ahead holds up the contests.** The open contest closes at once, and the next stays open until that far-off date, even after the clock is put right. There's no way to end a contest early.
 - **A data file that's cut short after a crash can lose confirmed data with little warning.** The server starts with what's left, and the log only says that it removed an incomplete line. A stranger could then register a lost name.
 - **Don't go back to an earlier build.** One from before there were best contest totals opens the same data without a warning, and can lose those totals for good.
@@ -108,7 +108,7 @@ It's checked as each round or contest is drawn that the satellite rises often en
 
 These are only tested, by `stet test --scripts`:
 - The rise times are right, the draws vary, and keys are hashed and never reach the log or the disk.
-- Your line is read and passed on correctly, and the replies' words, times and scores are written correctly.
+- Your line is read and passed on correctly, the score follows its exact formula, and each reply has the right words and times.
 - Best rounds are added up and listed correctly, and players and entrants get the right order and places.
 - A save adds no round or guess but the one that you made.
 - Contests close on time, and a guess in good time isn't called late.
